@@ -1,0 +1,64 @@
+// The employer's tables for tax and pension, and the time limits on putting an overpayment right.
+pub module
+
+import time { Date }
+import ./money { Amount, Money, Percent }
+
+// The rate on the part of one period's pay that is above `above`, up to the next band.
+pub data Band { above: Money, percent: Percent }
+
+pub type Bands = List<Band>
+  where (every i in 1..it.size { it[i - 1].above < it[i].above }), "must be in rising order"
+
+// A year whose bands changed partway is listed as two, with the same `open_until`.
+pub data TaxYear {
+  from: Date,
+  to: Date,
+  open_until: Date,  // the last day on which the tax office takes a correction
+  tax: Bands,
+  pension: Bands = [],
+} where from <= to, "a tax year can't end before it starts"
+
+pub type TaxYears = List<TaxYear>
+  where (every i in 1..it.size { it[i - 1].to < it[i].from }), "must be in order, with no overlap"
+
+pub type Months = Int where it >= 0
+
+// What the employee repays when something that was withheld can no longer be reversed. With `net`
+// the employer writes that part off, and with `gross` the employee repays it too.
+pub type Basis = net | gross
+
+pub data Tables {
+  tax_years: TaxYears,
+  claim_months: Months,           // how long after a payment it can be claimed back
+  pension_refund_months: Months,  // how long after a contribution the fund refunds it
+  closed_tax_basis: Basis = :net,
+  closed_pension_basis: Basis = :net,
+  tolerance: Money = 0,  // how far a slip's tax or pension may be from the bands
+}
+
+pub fn Tables.year_of(self, day: Date) -> read TaxYear? {
+  @tax_years.first_where(year => year.from <= day <= year.to)
+}
+
+// Returns what the bands take from `pay`. It's rounded once, to the nearest cent, with halves up.
+pub fn charge(bands: Bands, pay: Money) -> Money {
+  claim result <= pay
+
+  var exact = i128(0), rest = pay
+  for band in reverse bands {
+    invariant rest <= pay and 0 <= exact <= (pay - rest).units * money.whole_units
+
+    in_band = money.excess(rest, band.above)
+    exact += i128(in_band.units) * band.percent.units
+    rest -= in_band
+  }
+
+  Amount.units(Int((exact + money.whole_units / 2) / money.whole_units))
+}
+
+// A period of months ends on the same day of the month, or on the last day of a shorter month.
+pub fn is_within(months: Months, since: Date, today: Date) -> Bool {
+  last_day = since.plus_months(months) else return true  // It ends after the calendar does.
+  today <= last_day
+}
