@@ -1,5 +1,7 @@
 // Values that the tests of several modules share.
 import time { Date }
+import ./money { Money }
+import ./slips { Line, Slip }
 import ./tables { Band, Bands, Tables, TaxYear }
 
 pub fn day(text: Str) -> Date { Date.read(text) else panic("a test's dates are valid") }
@@ -25,4 +27,18 @@ pub fn sample_tables() -> Tables {
     claim_months: 24,
     pension_refund_months: 6,
   }
+}
+
+pub fn salary() -> Line { Line { name: "salary", paid: 3000, correct: 3000 } }
+
+// A slip with 200.00 too much, which is 152.00 net, 38.00 of tax and 10.00 of pension.
+pub fn overpaid_slip(paid_on: Str) -> Slip {
+  allowance = Line { name: "allowance", paid: 200, correct: 0 }
+  Slip { paid_on: day(paid_on), lines: [salary(), allowance], tax: 408, pension: 160 }
+}
+
+// Each 100.00 that's missing is 76.00 net, 19.00 of tax and 5.00 of pension.
+pub fn underpaid_slip(paid_on: Str, missing: Money) -> Slip {
+  overtime = Line { name: "overtime", paid: 0, correct: missing }
+  Slip { paid_on: day(paid_on), lines: [salary(), overtime], tax: 370, pension: 150 }
 }
