@@ -1,0 +1,75 @@
+// Decides who each part of a slip's mistake is settled with, and whether it still can be.
+pub module
+
+import time { Date }
+import ./money { Amount }
+import ./slips { Mistake, Slip, SlipError, Split }
+import ./tables { Basis, Tables }
+
+pub type Party = employee | tax_office | pension_fund
+
+// A `closed` amount is recent enough to claim, but the tax office or the fund won't reverse it.
+pub type Standing = claimable | closed | too_old
+
+pub data Route { party: Party, standing: Standing }
+pub data Routes { net: Route, tax: Route, pension: Route }
+
+// What was wrong with one slip. Its underpayments take the same routes as its overpayments.
+pub data Finding { paid_on: Date, mistake: Mistake, routes: Routes }
+
+pub fn examine(slip: Slip, rules: Tables, claimed_on: Date) -> Finding
+    fails SlipError | money.TooLarge {
+  claim if succeeds { result.mistake.over.gross().units == slip.overpaid() }
+  claim if succeeds { result.mistake.under.gross().units == slip.underpaid() }
+
+  year = rules.year_of(slip.paid_on) else fail SlipError.no_tax_year(slip.paid_on)
+  age = Age {
+    is_in_time: tables.is_within(rules.claim_months, slip.paid_on, claimed_on),
+    is_tax_year_open: claimed_on <= year.open_until,
+    is_pension_refundable: tables.is_within(rules.pension_refund_months, slip.paid_on, claimed_on),
+  }
+
+  Finding {
+    paid_on: slip.paid_on,
+    mistake: slip.rework(year, rules.tolerance),
+    routes: routes_for(age, rules.closed_tax_basis, rules.closed_pension_basis),
+  }
+}
+
+// Returns how much of `split` takes this route.
+pub fn Routes.portion(self, split: Split, route: Route) -> Amount {
+  net: Amount = if @net == route { split.net } else { 0 }
+  tax: Amount = if @tax == route { split.tax } else { 0 }
+  pension: Amount = if @pension == route { split.pension } else { 0 }
+  net + tax + pension
+}
+
+type Age { is_in_time: Bool, is_tax_year_open: Bool, is_pension_refundable: Bool }
+
+fn routes_for(age: Age, tax_basis: Basis, pension_basis: Basis) -> Routes {
+  // Nothing that's too old is claimed from anyone.
+  claim age.is_in_time
+    or every route in [result.net, result.tax, result.pension] { route.standing == :too_old }
+
+  // The employee is asked for tax or pension only if it can't be reversed and the tables say so.
+  claim if result.tax.party == :employee { not age.is_tax_year_open and tax_basis == :gross }
+  claim if result.pension.party == :employee {
+    not age.is_pension_refundable and pension_basis == :gross
+  }
+
+  Routes {
+    net: Route { party: :employee, standing: if age.is_in_time { :claimable } else { :too_old } },
+    tax: withheld_route(:tax_office, age.is_in_time, age.is_tax_year_open, tax_basis),
+    pension: withheld_route(
+      :pension_fund, age.is_in_time, age.is_pension_refundable, pension_basis,
+    ),
+  }
+}
+
+// The employee keeps pay that's too old to claim, so what was withheld from it isn't reversed.
+table withheld_route(holder: Party, is_in_time: Bool, is_open: Bool, basis: Basis) -> Route {
+  _ | false | _     | _      => Route { party: holder, standing: :too_old }
+  _ | true  | true  | _      => Route { party: holder, standing: :claimable }
+  _ | true  | false | :net   => Route { party: holder, standing: :closed }
+  _ | true  | false | :gross => Route { party: :employee, standing: :claimable }
+}
