@@ -21,6 +21,11 @@ pub fn examine(slip: Slip, rules: Tables, claimed_on: Date) -> Finding
     fails SlipError | money.TooLarge {
   claim if succeeds { result.mistake.over.gross().units == slip.overpaid() }
   claim if succeeds { result.mistake.under.gross().units == slip.underpaid() }
+  claim if succeeds and not tables.is_within(rules.claim_months, slip.paid_on, claimed_on) {
+    every route in [result.routes.net, result.routes.tax, result.routes.pension] {
+      route.standing == :too_old
+    }
+  }
 
   year = rules.year_of(slip.paid_on) else fail SlipError.no_tax_year(slip.paid_on)
   age = Age {

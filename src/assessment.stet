@@ -1,0 +1,164 @@
+// Adds up the slips' mistakes, offsets the underpayments, and says what can be claimed from whom.
+pub module
+
+import time { Date }
+import ./findings { Finding, Party, Route }
+import ./money { Amount, Money }
+import ./slips { Slip }
+import ./tables { Tables }
+
+// The part of the overpayment that went to one party, and what becomes of it.
+pub data Account {
+  offset: Money,  // canceled by underpayments
+  too_old: Money,
+  closed: Money,  // withheld, and no longer reversible
+  claimable: Money,
+  arrears: Money,  // underpayments that were left over, which the employer owes this party
+}
+
+pub fn Account.overpaid(self) -> Amount { @offset + @too_old + @closed + @claimable }
+
+pub type Assessment {
+  pub readonly claimed_on: Date,
+  pub readonly findings: List<Finding>,  // one for each wrong slip, oldest first
+  pub readonly overpaid: Money,          // gross
+  pub readonly underpaid: Money,         // gross
+  pub readonly employee: Account,
+  pub readonly tax_office: Account,
+  pub readonly pension_fund: Account,
+}
+  // Every cent that was overpaid is in one account.
+  claim @overpaid == @employee.overpaid() + @tax_office.overpaid() + @pension_fund.overpaid()
+
+  // Every cent that was underpaid is offset or still owed.
+  claim @underpaid
+    == [@employee, @tax_office, @pension_fund].sum(account => account.offset + account.arrears)
+
+  // Nobody is asked for money while the employer owes them some.
+  claim every account in [@employee, @tax_office, @pension_fund] {
+    account.claimable == 0 or account.arrears == 0
+  }
+
+pub fn Assessment.account(self, party: Party) -> Account {
+  match party {
+    :employee => @employee
+    :tax_office => @tax_office
+    :pension_fund => @pension_fund
+  }
+}
+
+pub type AssessmentError = repeated_slip(paid_on: Date) | future_slip(paid_on: Date)
+
+pub AssessmentError is Shown {
+  fn text(self) -> Text {
+    match self {
+      :repeated_slip(paid_on) => "there are two slips of {paid_on}"
+      :future_slip(paid_on) => "the slip of {paid_on} is later than the claim"
+    }
+  }
+}
+
+// The slips may be in any order. Those that were correct are skipped, and need no tax year.
+pub fn assess(all_slips: [Slip], rules: Tables, claimed_on: Date) -> Assessment
+    fails AssessmentError | money.TooLarge | slips.SlipError {
+  claim if succeeds {
+    result.overpaid.units == all_slips.sum(slip => slip.overpaid())
+  }
+
+  claim if succeeds {
+    result.underpaid.units == all_slips.sum(slip => slip.underpaid())
+  }
+
+  // No more is claimed than was overpaid on the slips that are recent enough.
+  claim if succeeds {
+    (result.employee.claimable + result.tax_office.claimable + result.pension_fund.claimable).units
+      <= all_slips.sum(slip => overpaid_in_time(slip, rules, claimed_on))
+  }
+
+  check_dates(all_slips, claimed_on)
+  var found = List<Finding>(), overpaid: Money = 0, underpaid: Money = 0
+  var employee = Pots {}, tax_office = Pots {}, pension_fund = Pots {}
+  for at, slip in all_slips {
+    invariant overpaid.units == all_slips[..at].sum(done => done.overpaid())
+    invariant underpaid.units == all_slips[..at].sum(done => done.underpaid())
+    invariant overpaid == employee.over() + tax_office.over() + pension_fund.over()
+    invariant underpaid == employee.under() + tax_office.under() + pension_fund.under()
+    invariant (
+      employee.claimable.over + tax_office.claimable.over + pension_fund.claimable.over
+    ).units <= all_slips[..at].sum(done => overpaid_in_time(done, rules, claimed_on))
+
+    if slip.is_correct() { continue }
+    finding = findings.examine(slip, rules, claimed_on)
+    overpaid = money.add(overpaid, finding.mistake.over.gross())
+    underpaid = money.add(underpaid, finding.mistake.under.gross())
+    employee.add(finding, :employee)
+    tax_office.add(finding, :tax_office)
+    pension_fund.add(finding, :pension_fund)
+    found.push(finding)
+  }
+
+  found.sort_by(finding => finding.paid_on)
+  Assessment {
+    claimed_on,
+    findings: found,
+    overpaid,
+    underpaid,
+    employee: employee.offset(),
+    tax_office: tax_office.offset(),
+    pension_fund: pension_fund.offset(),
+  }
+}
+
+spec fn overpaid_in_time(slip: Slip, rules: Tables, claimed_on: Date) -> Int {
+  if tables.is_within(rules.claim_months, slip.paid_on, claimed_on) { slip.overpaid() } else { 0 }
+}
+
+// A slip that was handed in twice would be claimed twice.
+fn check_dates(all_slips: [Slip], claimed_on: Date) {
+  var seen = Set<Date>()
+  for slip in all_slips {
+    if slip.paid_on > claimed_on { fail AssessmentError.future_slip(slip.paid_on) }
+    if seen.has(slip.paid_on) { fail AssessmentError.repeated_slip(slip.paid_on) }
+    seen.add(slip.paid_on)
+  }
+}
+
+type Pot { over: Money = 0, under: Money = 0 }
+
+fn Pot.add(edit self, finding: Finding, route: Route) {
+  @over += finding.routes.portion(finding.mistake.over, route)
+  @under += finding.routes.portion(finding.mistake.under, route)
+}
+
+fn Pot.overpayment_left(self) -> Money { money.excess(@over, @under) }
+fn Pot.underpayment_left(self) -> Money { money.excess(@under, @over) }
+
+// One party's share of the mistakes, by standing.
+type Pots { claimable: Pot = Pot {}, closed: Pot = Pot {}, too_old: Pot = Pot {} }
+
+fn Pots.over(self) -> Amount { @claimable.over + @closed.over + @too_old.over }
+fn Pots.under(self) -> Amount { @claimable.under + @closed.under + @too_old.under }
+
+fn Pots.add(edit self, finding: Finding, party: Party) {
+  @claimable.add(finding, Route { party, standing: :claimable })
+  @closed.add(finding, Route { party, standing: :closed })
+  @too_old.add(finding, Route { party, standing: :too_old })
+}
+
+// An underpayment first cancels overpayments of its own standing, and what's left of it reduces the
+// claim. It never goes the other way, since setting a recent underpayment against an overpayment
+// that's too old would collect that overpayment after all.
+fn Pots.offset(self) -> Account {
+  claim result.claimable <= money.excess(@claimable.over, @claimable.under)
+  claim result.arrears >= money.excess(@claimable.under, @claimable.over)
+
+  credit: Money = @claimable.under + @closed.underpayment_left() + @too_old.underpayment_left()
+  arrears = money.excess(credit, @claimable.over)
+  Account {
+    offset: @under() - arrears,
+    too_old: @too_old.overpayment_left(),
+    closed: @closed.overpayment_left(),
+    claimable: money.excess(@claimable.over, credit),
+    arrears,
+  }
+}

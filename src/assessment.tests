@@ -1,0 +1,81 @@
+import ./samples { day, overpaid_slip, salary, sample_tables, underpaid_slip }
+import ./slips { Line }
+
+const empty = Account { offset: 0, too_old: 0, closed: 0, claimable: 0, arrears: 0 }
+
+// On the day of this claim, 2026 is open, 2025 is closed, and 2024 is too old.
+fn assessed(given: [Slip], rules: Tables = sample_tables()) -> Assessment {
+  assess(given, rules, day("2027-01-08"))
+}
+
+test "each slip is claimed, closed or too old by its own date" {
+  result = assessed(["2026-12-31", "2024-12-31", "2025-12-31"].map(date => overpaid_slip(date)))
+  expect result.overpaid == 600
+  expect result.employee == Account { ..empty, too_old: 152, claimable: 304 }
+  expect result.tax_office == Account { ..empty, too_old: 38, closed: 38, claimable: 38 }
+  expect result.pension_fund == Account { ..empty, too_old: 10, closed: 10, claimable: 10 }
+  expect result.findings.map(finding => finding.paid_on.year) == [2024, 2025, 2026]
+}
+
+test "an underpayment is offset with each party" {
+  result = assessed([overpaid_slip("2026-11-30"), underpaid_slip("2026-12-31", 100)])
+  expect result.employee == Account { ..empty, offset: 76, claimable: 76 }
+  expect result.tax_office == Account { ..empty, offset: 19, claimable: 19 }
+  expect result.pension_fund == Account { ..empty, offset: 5, claimable: 5 }
+}
+
+test "an underpayment on the same slip is offset" {
+  var slip = overpaid_slip("2026-11-30")
+  slip.lines.push(Line { name: "overtime", paid: 0, correct: 100 })
+  expect assessed([slip]).employee == Account { ..empty, offset: 76, claimable: 76 }
+}
+
+test "a larger underpayment leaves the employer owing" {
+  result = assessed([overpaid_slip("2026-11-30"), underpaid_slip("2026-12-31", 300)])
+  expect result.employee == Account { ..empty, offset: 152, arrears: 76 }
+}
+
+test "an overpayment that's too old can't swallow a recent underpayment" {
+  result = assessed([overpaid_slip("2024-11-30"), underpaid_slip("2026-12-31", 100)])
+  expect result.employee == Account { ..empty, too_old: 152, arrears: 76 }
+}
+
+test "an old underpayment cancels old overpayments, and then reduces the claim" {
+  result = assessed([
+    overpaid_slip("2024-10-31"),
+    underpaid_slip("2024-11-30", 300),
+    overpaid_slip("2026-11-30"),
+  ])
+  expect result.employee == Account { ..empty, offset: 228, claimable: 76 }
+}
+
+test "on a gross basis, a closed year's underpayment is offset gross too" {
+  gross = Tables { ..sample_tables(), closed_tax_basis: :gross, closed_pension_basis: :gross }
+  result = assessed([overpaid_slip("2025-10-31"), underpaid_slip("2025-11-30", 100)], gross)
+  expect result.employee == Account { ..empty, offset: 100, claimable: 100 }
+  expect result.tax_office == empty and result.pension_fund == empty
+}
+
+test "correct slips need no tables, and leave nothing to claim" {
+  result = assessed([Slip { paid_on: day("1999-01-31"), lines: [salary()], tax: 1, pension: 2 }])
+  expect result.findings.is_empty() and result.employee == empty
+  expect assessed([]).overpaid == 0
+}
+
+test "a repeated slip, or one that's after the claim, is refused" {
+  slip = overpaid_slip("2026-11-30")
+  expect assessed([slip, overpaid_slip("2026-12-31"), slip]) fails AssessmentError.repeated_slip(_)
+  expect assessed([overpaid_slip("2027-01-09")]) fails AssessmentError.future_slip(_)
+}
+
+test "slips that add up to too much are refused" {
+  var untaxed = sample_tables()
+  untaxed.tax_years = [tables.TaxYear { ..samples.tax_year(2026), tax: [], pension: [] }]
+  huge = Line { name: "typo", paid: money.max_money, correct: 0 }
+  slip = Slip { paid_on: day("2026-11-30"), lines: [huge], tax: 0, pension: 0 }
+  expect assessed([slip], untaxed).employee.claimable == money.max_money
+  expect assessed(
+    [slip, Slip { ..slip, paid_on: day("2026-12-31") }],
+    untaxed,
+  ) fails money.TooLarge {}
+}
