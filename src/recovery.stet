@@ -6,23 +6,37 @@ import ./assessment { Assessment }
 import ./deductions { Installment, Limits, Pay }
 import ./findings { Party }
 import ./ledger { Ledger, Settlement }
-import ./money { Money }
+import ./money { Money, Percent }
+
+pub data Policy {
+  limits: Limits,
+  final_percent: Percent? = none,  // replaces the usual percentage on a leaver's final pay
+  write_off_up_to: Money = 0,      // a leaver isn't invoiced for this much or less
+}
+
+// `final_pay` is none if there's no more to come, apart from forecast pay up to `last_day`.
+pub data Leaving { last_day: Date, final_pay: Pay? }
 
 pub type Recovery {
   pub readonly claimed_on: Date,
-  pub readonly limits: Limits,
+  pub readonly policy: Policy,
   pub readonly ledger: Ledger,
   pub readonly history: List<Installment> = [],  // the pay days that were recorded, in order
+  pub readonly leaving: Leaving? = none,
 }
 
 pub data Schedule {
   installments: List<Installment>,  // one for each pay day, until the debt is cleared
   remainder: Money,                 // what the employee still owes after the last of them
+  next_step: NextStep,              // what to do about the remainder
 }
+
+pub type NextStep = nothing | await_more_pay | invoice | write_off
 
 pub type PayError =
   | out_of_order(on: Date)
   | before_claim(on: Date)
+  | after_leaving(on: Date)
   | too_much(on: Date, amount: Money, allowed: Money)
 
 pub PayError is Shown {
@@ -30,58 +44,79 @@ pub PayError is Shown {
     match self {
       :out_of_order(on) => "the pay of {on} isn't later than the one before it"
       :before_claim(on) => "the pay of {on} is earlier than the claim"
+      :after_leaving(on) => "the pay of {on} is later than the leaver's last"
       :too_much(on, amount, allowed) =>
         "at most {allowed} can be recovered from the pay of {on}, and not {amount}"
     }
   }
 }
 
-pub fn Recovery.new(assessed: Assessment, limits: Limits) -> Recovery {
+pub fn Recovery.new(assessed: Assessment, policy: Policy) -> Recovery {
   claim result.owed() == assessed.employee.claimable
 
-  Recovery { claimed_on: assessed.claimed_on, limits, ledger: Ledger.new(assessed) }
+  Recovery { claimed_on: assessed.claimed_on, policy, ledger: Ledger.new(assessed) }
 }
 
 // What the employee still owes.
 pub fn Recovery.owed(self) -> Money { @ledger.employee.outstanding }
 
-// Plans the deductions, each as large as the limits allow. `forecast` has to be in date order, and
-// its days that have passed are skipped, so the same forecast can be used again after each event.
+// Plans the deductions, each as large as the limits allow. `forecast` has to be in date order. Its
+// days that have passed, or that a leaver won't be paid on, are skipped, so the same forecast can
+// be used again after each event.
 pub fn Recovery.schedule(self, forecast: [Pay]) -> Schedule fails PayError | money.TooLarge {
   claim if succeeds {
     result.installments.sum(installment => installment.recovery) + result.remainder == @owed()
   }
 
+  // Each installment is fair to a pay that the employee will really get.
   claim if succeeds {
     every installment in result.installments {
-      any pay in forecast { installment.is_fair(pay, @limits) }
+      (any pay in forecast {
+        installment.is_fair(pay, @policy.limits) and @is_usual_pay_day(pay.on)
+      }) or (@final_pay() is some(pay) and installment.is_fair(pay, @final_limits()))
     }
   }
 
-  // No pay is deducted from twice.
+  // No pay is deducted from twice, in this schedule or after it was recorded.
   claim if succeeds {
     every i in 1..result.installments.size {
       result.installments[i - 1].on < result.installments[i].on
     }
   }
 
-  claim if succeeds {
-    every installment in result.installments { @refusal(installment.on) is none }
+  claim if succeeds and @history.last() is some(last) {
+    every installment in result.installments { last.on < installment.on }
   }
 
   var installments = List<Installment>(), remainder = @owed()
   for at, pay in forecast {
     invariant installments.last() is none
       or (at > 0 and installments[installments.size - 1].on <= forecast[at - 1].on)
+    invariant every planned in installments { @is_usual_pay_day(planned.on) }
 
     if at > 0 and pay.on <= forecast[at - 1].on { fail PayError.out_of_order(pay.on) }
-    if remainder == 0 or @refusal(pay.on) is not none { continue }
-    installment = deductions.deduct(pay, @limits, remainder)
+    if remainder > 0 and @is_usual_pay_day(pay.on) and @lateness(pay.on) is none {
+      installment = deductions.deduct(pay, @policy.limits, remainder)
+      remainder -= installment.recovery
+      installments.push(installment)
+    }
+  }
+
+  if remainder > 0 and @final_pay() is some(pay) and @lateness(pay.on) is none {
+    installment = deductions.deduct(pay, @final_limits(), remainder)
     remainder -= installment.recovery
     installments.push(installment)
   }
 
-  Schedule { installments, remainder }
+  Schedule { installments, remainder, next_step: @next_step(remainder) }
+}
+
+// Records that the employee is leaving. A later call replaces this one.
+pub fn Recovery.leave(edit self, take leaving: Leaving) fails PayError {
+  claim @ledger == old @ledger
+
+  if leaving.final_pay is some(pay) and @lateness(pay.on) is some(reason) { fail reason }
+  @leaving = leaving
 }
 
 // Records that `amount` was recovered from this pay, which may differ from the forecast. The amount
@@ -91,11 +126,17 @@ pub fn Recovery.record_pay(edit self, pay: Pay, amount: Money)
   claim if fails { self == old self }
   claim if succeeds { @owed() == (old self).owed() - amount }
   claim if succeeds {
-    @history.last() is some(last) and last.recovery == amount and last.is_fair(pay, @limits)
+    @history.last() is some(last)
+      and last.recovery == amount
+      and last.is_fair(pay, @limits_on(pay.on))
   }
 
-  if @refusal(pay.on) is some(reason) { fail reason }
-  installment = deductions.deduct(pay, @limits, min(amount, @owed()))
+  if @lateness(pay.on) is some(reason) { fail reason }
+  if @leaving is some(leaving) and pay.on > (leaving.final_pay?.on else leaving.last_day) {
+    fail PayError.after_leaving(pay.on)
+  }
+
+  installment = deductions.deduct(pay, @limits_on(pay.on), min(amount, @owed()))
   if installment.recovery < amount { fail PayError.too_much(pay.on, amount, installment.recovery) }
   @ledger.settle(:employee, :recovered, amount)
   @history.push(installment)
@@ -107,9 +148,35 @@ pub fn Recovery.settle(edit self, party: Party, how: Settlement, amount: Money)
   @ledger.settle(party, how, amount)
 }
 
-// Returns why nothing can be recovered from pay of this date, or none if something can.
-fn Recovery.refusal(self, on: Date) -> PayError? {
+// Returns why it's too late to recover anything from pay of this date, or none if it isn't.
+fn Recovery.lateness(self, on: Date) -> PayError? {
   if on < @claimed_on { return :before_claim(on) }
   if @history.last() is some(last) and on <= last.on { return :out_of_order(on) }
   none
+}
+
+fn Recovery.final_pay(self) -> Pay? { try (try @leaving).final_pay }
+
+// A leaver's forecast ends with their last day, and the final pay replaces what follows it.
+fn Recovery.is_usual_pay_day(self, on: Date) -> Bool {
+  leaving = @leaving else return true
+  if leaving.final_pay is some(pay) and on >= pay.on { return false }
+  on <= leaving.last_day
+}
+
+fn Recovery.limits_on(self, on: Date) -> Limits {
+  if @final_pay()?.on == on { @final_limits() } else { @policy.limits }
+}
+
+fn Recovery.final_limits(self) -> Limits {
+  // Leaving doesn't weaken the protected amount, or any other deduction's rank.
+  claim result.protected == @policy.limits.protected and result.priority == @policy.limits.priority
+
+  Limits { ..@policy.limits, percent: @policy.final_percent else @policy.limits.percent }
+}
+
+fn Recovery.next_step(self, remainder: Money) -> NextStep {
+  if remainder == 0 { return :nothing }
+  if @leaving is none { return :await_more_pay }
+  if remainder <= @policy.write_off_up_to { :write_off } else { :invoice }
 }

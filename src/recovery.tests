@@ -1,10 +1,11 @@
 import ./samples { day, overpaid_slip, sample_tables }
 
 // The employee owes 456.00, and can spare 200.00 of each 2,000.00.
-fn sample_recovery() -> Recovery {
+fn sample_recovery(final_percent: Percent? = 50) -> Recovery {
   given = ["2026-10-31", "2026-11-30", "2026-12-31"].map(date => overpaid_slip(date))
   assessed = assessment.assess(given, sample_tables(), day("2027-01-08"))
-  Recovery.new(assessed, Limits { protected: 1500, percent: 10, priority: 5 })
+  limits = Limits { protected: 1500, percent: 10, priority: 5 }
+  Recovery.new(assessed, Policy { limits, final_percent, write_off_up_to: 25 })
 }
 
 fn pay(on: Str, net: Money = 2000) -> Pay { Pay { on: day(on), net } }
@@ -20,13 +21,13 @@ fn Schedule.summary(self) -> List<Text> {
 test "deductions stop when the debt is cleared" {
   schedule = sample_recovery().schedule(forecast())
   expect schedule.summary() == ["2027-01-31 200.00", "2027-02-28 200.00", "2027-03-31 56.00"]
-  expect schedule.remainder == 0
+  expect schedule.remainder == 0 and schedule.next_step == :nothing
 }
 
 test "a lean month is spared, and what the forecast can't cover remains" {
   schedule = sample_recovery().schedule([pay("2027-01-31", 900), pay("2027-02-28")])
   expect schedule.summary() == ["2027-01-31 0.00", "2027-02-28 200.00"]
-  expect schedule.remainder == 256
+  expect schedule.remainder == 256 and schedule.next_step == :await_more_pay
   expect sample_recovery().schedule([]).remainder == 456
 }
 
@@ -57,4 +58,51 @@ test "a deduction that breaks the limits isn't recorded" {
   recovery.record_pay(pay("2027-01-31"), 200)
   expect recovery.record_pay(pay("2027-01-31"), 200) fails PayError.out_of_order(_)
   expect recovery.owed() == 256
+}
+
+fn leaver(last_day: Str, final_pay: Pay?, final_percent: Percent? = 50) -> Recovery {
+  var recovery = sample_recovery(final_percent)
+  recovery.leave(Leaving { last_day: day(last_day), final_pay })
+  recovery
+}
+
+test "a leaver's final pay replaces the rest of the forecast, and has its own percentage" {
+  final_pay = pay("2027-02-28")
+  last_day = each("2027-02-15", "2027-02-28", "2027-03-31")
+  expect leaver(last_day, final_pay).schedule(forecast()).summary()
+    == ["2027-01-31 200.00", "2027-02-28 256.00"]
+  expect leaver(last_day, final_pay, none).schedule(forecast()).summary()
+    == ["2027-01-31 200.00", "2027-02-28 200.00"]
+}
+
+test "final pay is still protected, and the rest is invoiced unless it's small" {
+  schedule = leaver("2027-02-15", pay("2027-03-05", 1730.99)).schedule(forecast())
+  expect schedule.summary() == ["2027-01-31 200.00", "2027-03-05 230.99"]
+  expect schedule.remainder == 25.01 and schedule.next_step == :invoice
+  expect leaver("2027-02-15", pay("2027-03-05", 1731)).schedule(forecast()).next_step == :write_off
+}
+
+test "with no final pay, the schedule ends on the last day" {
+  expect leaver("2027-01-31", none).schedule(forecast()).summary() == ["2027-01-31 200.00"]
+  expect leaver("2026-12-31", none).schedule(forecast())
+    == Schedule { installments: [], remainder: 456, next_step: :invoice }
+}
+
+test "final pay is recovered from once, and nothing after it" {
+  var recovery = leaver("2027-02-15", pay("2027-02-28"))
+  expect recovery.record_pay(pay("2027-01-31"), 201) fails PayError.too_much(_, 201, 200)
+  recovery.record_pay(pay("2027-02-28"), 400)
+  expect recovery.schedule(forecast())
+    == Schedule { installments: [], remainder: 56, next_step: :invoice }
+  expect recovery.record_pay(pay("2027-03-01"), 1) fails PayError.after_leaving(_)
+  expect recovery.leave(Leaving {
+    last_day: day("2027-02-15"),
+    final_pay: pay("2027-02-28"),
+  }) fails PayError.out_of_order(_)
+}
+
+test "putting off the last day brings the forecast back" {
+  var recovery = leaver("2027-01-15", none)
+  recovery.leave(Leaving { last_day: day("2027-06-30"), final_pay: none })
+  expect recovery.schedule(forecast()) == sample_recovery().schedule(forecast())
 }
