@@ -42,3 +42,5 @@ pub fn underpaid_slip(paid_on: Str, missing: Money) -> Slip {
   overtime = Line { name: "overtime", paid: 0, correct: missing }
   Slip { paid_on: day(paid_on), lines: [salary(), overtime], tax: 370, pension: 150 }
 }
+
+pub const allowance_json: Str = embed "../examples/allowance.json"

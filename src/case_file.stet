@@ -1,0 +1,146 @@
+// One employee's whole case, as JSON, and how it's put through the rest of the library.
+pub module
+
+import json { Json }
+import time { Date }
+import ./assessment { Assessment }
+import ./deductions { Deduction, Limits, Pay }
+import ./findings { Party }
+import ./money { Money, Percent }
+import ./recovery { Leaving, PayError, Policy, Recovery, Schedule }
+import ./slips { Slip }
+import ./tables { Tables }
+
+pub data Case {
+  claimed_on: Date,
+  tables: Tables,
+  permitted_deductions: DeductionTable,
+  slips: List<Slip>,
+  future_pay: List<PayRun> = [],
+  events: List<Event> = [],  // what has happened since the claim, in order
+}
+
+pub Case is Json
+
+pub data DeductionTable {
+  protected: Money,
+  percent: Percent,
+  final_percent: Percent? = none,
+  write_off_up_to: Money = 0,
+  recovery_priority: Int,
+  priorities: Map<Text, Int> = Map(),  // by kind of deduction
+}
+
+// Amounts by kind of deduction.
+pub type Deductions = Map<Text, Money>
+
+pub type Interval = week | two_weeks | four_weeks | month
+pub type Times = Int where it >= 1
+
+// The same pay on `times` pay days, of which `on` is the first.
+pub data PayRun {
+  on: Date,
+  net: Money,
+  deductions: Deductions = Map(),
+  interval: Interval = :month,
+  times: Times = 1,
+}
+
+pub type Event = pay(PayEvent) | received(Settled) | written_off(Settled) | leaving(LeavingEvent)
+
+pub Event is Json { tag = :member("type") }
+
+pub data PayEvent { on: Date, net: Money, deductions: Deductions = Map(), recovered: Money }
+pub data Settled { party: Party, amount: Money }
+pub data LeavingEvent { last_day: Date, final_pay: FinalPay? }
+pub data FinalPay { on: Date, net: Money, deductions: Deductions = Map() }
+
+pub data Outcome { assessment: Assessment, recovery: Recovery, schedule: Schedule }
+
+pub type CaseError =
+  | unranked(kind: Text)
+  | past_the_calendar(first: Date)
+  | refused_event(number: Int, reason: Text)
+
+pub CaseError is Shown {
+  fn text(self) -> Text {
+    match self {
+      :unranked(kind) => "the deduction {json.quote(kind)} has no priority in the table"
+      :past_the_calendar(first) => "the pay that starts on {first} runs past the year 9999"
+      :refused_event(number, reason) => "event {number}: {reason}"
+    }
+  }
+}
+
+// An unknown name is refused, since a misspelled `deductions` would hide pay that's spoken for.
+pub fn Case.parse(source: [u8]) -> Case fails json.Error { json.decode_strict<Case>(source) }
+
+pub fn Case.work_out(self) -> Outcome
+    fails CaseError | PayError | assessment.AssessmentError | money.TooLarge | slips.SlipError {
+  assessed = assessment.assess(@slips, @tables, @claimed_on)
+  permitted = @permitted_deductions
+  var progress = Recovery.new(assessed, permitted.policy())
+  for index, event in @events {
+    apply(edit progress, event, permitted) catch e {
+      fail CaseError.refused_event(index + 1, "{e}")
+    }
+  }
+
+  schedule = progress.schedule(forecast(@future_pay, permitted))
+  Outcome { assessment: assessed, recovery: progress, schedule }
+}
+
+fn apply(edit progress: Recovery, event: Event, permitted: DeductionTable) {
+  match event {
+    :pay(paid) =>
+      progress.record_pay(permitted.ranked(paid.on, paid.net, paid.deductions), paid.recovered)
+    :received(settled) => progress.settle(settled.party, :recovered, settled.amount)
+    :written_off(settled) => progress.settle(settled.party, :written_off, settled.amount)
+    :leaving(notice) => {
+      final_pay = notice.final_pay.map(pay => permitted.ranked(pay.on, pay.net, pay.deductions))
+      progress.leave(Leaving { last_day: notice.last_day, final_pay })
+    }
+  }
+}
+
+fn forecast(runs: [PayRun], permitted: DeductionTable) -> List<Pay> {
+  var days = List<Pay>()
+  for run in runs {
+    // This is caught before the run is expanded, so that the calendar bounds the list's size.
+    if days.last() is some(last) and run.on <= last.on { fail PayError.out_of_order(run.on) }
+    for count in 0..run.times {
+      on = run.pay_day(count) else fail CaseError.past_the_calendar(run.on)
+      days.push(permitted.ranked(on, run.net, run.deductions))
+    }
+  }
+
+  days
+}
+
+// Counting from the first day brings the 31st back after a shorter month.
+fn PayRun.pay_day(self, count: Int) -> Date? {
+  match @interval {
+    :week => @on.plus_days(7 * count)
+    :two_weeks => @on.plus_days(14 * count)
+    :four_weeks => @on.plus_days(28 * count)
+    :month => @on.plus_months(count)
+  }
+}
+
+fn DeductionTable.policy(self) -> Policy {
+  Policy {
+    limits: Limits { protected: @protected, percent: @percent, priority: @recovery_priority },
+    final_percent: @final_percent,
+    write_off_up_to: @write_off_up_to,
+  }
+}
+
+fn DeductionTable.ranked(self, on: Date, net: Money, amounts: Deductions) -> Pay {
+  var ranked = List<Deduction>()
+  for kind, amount in amounts {
+    priority = @priorities.get(kind) else fail CaseError.unranked(kind)
+    ranked.push(Deduction { kind, amount, priority })
+  }
+
+  Pay { on, net, deductions: ranked }
+}

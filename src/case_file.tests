@@ -1,0 +1,75 @@
+import ./ledger { Balance }
+import ./samples { allowance_json, day }
+
+fn sample_case() -> Case { Case.parse(allowance_json) }
+
+fn edited(from: Str, to: Str) -> Outcome { Case.parse(allowance_json.replace(from, to)).work_out() }
+
+test "fourteen months of an ended allowance" {
+  outcome = sample_case().work_out()
+  expect outcome.assessment.overpaid == 2800
+
+  // Of 14 slips, 1 is too old, 12 are in the open year, and 6 can be refunded by the fund.
+  expect outcome.assessment.employee.claimable == 13 * 152 - 76
+  expect outcome.assessment.tax_office.claimable == 12 * 38 - 19
+  expect outcome.assessment.pension_fund.claimable == 6 * 10 - 5
+  expect outcome.recovery.ledger.overall()
+    == Balance { recovered: 100 + 248 + 437, written_off: 200 + 38 + 70, outstanding: 1652 + 55 }
+  expect outcome.schedule.installments.map(each => each.recovery) == [248, 248, 700]
+  expect outcome.schedule.remainder == 456 and outcome.schedule.next_step == :invoice
+}
+
+test "a write-off is an event" {
+  var case = sample_case()
+  case.events.push(:written_off(Settled { party: :employee, amount: 456 }))
+  outcome = case.work_out()
+  expect outcome.recovery.ledger.employee.written_off == 152 + 456
+  expect outcome.schedule.next_step == :nothing
+}
+
+fn pay_days(interval: Interval) -> List<Text> {
+  run = PayRun { on: day("2027-01-31"), net: 1, interval, times: 3 }
+  forecast([run], sample_case().permitted_deductions).map(pay => "{pay.on}")
+}
+
+test "future pay repeats at its interval" {
+  expect pay_days(:month) == ["2027-01-31", "2027-02-28", "2027-03-31"]
+  expect pay_days(:week) == ["2027-01-31", "2027-02-07", "2027-02-14"]
+  expect pay_days(:two_weeks) == ["2027-01-31", "2027-02-14", "2027-02-28"]
+  expect pay_days(:four_weeks) == ["2027-01-31", "2027-02-28", "2027-03-28"]
+}
+
+test "future pay that overlaps, or never ends, is refused" {
+  var case = sample_case()
+  case.future_pay.push(PayRun { on: day("2027-12-31"), net: 1 })
+  expect case.work_out() fails PayError.out_of_order(_)
+  expect edited(`"times": 12`, `"times": 9223372036854775807`) fails CaseError.past_the_calendar(_)
+}
+
+test "a deduction with no priority is refused" {
+  var case = sample_case()
+  case.future_pay[0].deductions["fine"] = 5
+  expect case.work_out() fails CaseError.unranked("fine")
+}
+
+test "a refused event is named by its number" {
+  expect edited(`"amount": 437`, `"amount": 438`) fails CaseError.refused_event(
+    2,
+    "438.00 is more than the 437.00 that's outstanding",
+  )
+}
+
+test "values that make no sense are refused as they're read" {
+  (from, to) = each(
+    (`"deductions"`, `"deduction"`),
+    (`"paid": 200`, `"paid": -200`),
+    (`"paid": 200`, `"paid": 200.001`),
+    (`"percent": 10,`, `"percent": 101,`),
+    (`"above": 4000`, `"above": 1000`),
+    (`"from": "2026-01-01"`, `"from": "2025-12-31"`),
+    (`"to": "2026-12-31"`, `"to": "2025-12-31"`),
+    (`"savings": 50`, `"child support": 50`),
+    (`"times": 12`, `"times": 0`),
+  )
+  expect edited(from, to) fails json.Error { .. }
+}
