@@ -1,15 +1,19 @@
-// overpaid [CASE]
+// overpaid [--json] [CASE]
 //
 // The command that drives the library. It reads one case, and prints what comes of it.
 import cli
 import io
 import system
 import ./case_file { Case }
-import ./report
+import ./json_report
+import ./statement
 
 // Works out a payroll overpayment, and schedules its recovery. CASE is a JSON file, and is read
 // from standard input if it's left out.
-data Options { case: cli.File? }
+data Options {
+  case: cli.File?,
+  json: Bool,  // print JSON in place of a statement
+}
 
 Options is cli.Cli { case as "CASE" }
 
@@ -24,7 +28,7 @@ fn main() -> u8 {
   }
 
   outcome = Case.parse(source).work_out() catch e { return report_error(1, "{e}") }
-  output = report.as_json(outcome)
+  output = if options.json { json_report.write(outcome) } else { statement.write(outcome) }
   io.with_stdout(add => add(output)) catch e {
     return report_error(3, "the output is incomplete: {e.text()}")
   }

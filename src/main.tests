@@ -9,8 +9,8 @@ fn with_tool(scene: fn()) {
 
 test "a case is read from a file or from standard input" with scenarios {
   with_tool(() => {
-    result = run_command("case.json")
-    expect result == run_command("", input: allowance_json)
+    result = run_command("--json case.json")
+    expect result == run_command("--json", input: allowance_json)
     doc = json.parse(result.stdout)
     expect doc.at("balance").json()
       == `{"recovered":785.00,"written_off":308.00,"outstanding":1707.00}`
@@ -19,6 +19,14 @@ test "a case is read from a file or from standard input" with scenarios {
     expect doc.at("parties").item(1).at("account").at("claimable").json() == "437.00"
     expect doc.at("history").item(0).at("take_home").json() == "1800.00"
     expect doc.at("schedule").at("next_step").text() == "invoice"
+  })
+}
+
+const allowance_statement: Str = embed "../examples/allowance.txt"
+
+test "the example's statement" with scenarios {
+  with_tool(() => {
+    expect run_command("case.json") == CommandResult { stdout: allowance_statement }
   })
 }
 

@@ -20,6 +20,9 @@ expect_text() {
 }
 
 expect_exit 0 "$PROGRAM" "$examples/allowance.json"
+diff "$examples/allowance.txt" out
+
+expect_exit 0 "$PROGRAM" --json < "$examples/allowance.json"
 expect_text out '"remainder": 456.00'
 
 echo '{}' > empty.json

@@ -1,4 +1,4 @@
-// Writes the outcome of a case.
+// Writes the outcome of a case as JSON, for other programs.
 pub module
 
 import json { Json }
@@ -26,7 +26,7 @@ data PartyReport { party: Party, account: Account, balance: Balance }
 
 Report is Json
 
-pub fn as_json(outcome: Outcome) -> Text {
+pub fn write(outcome: Outcome) -> Text {
   assessed = outcome.assessment
   books = outcome.recovery.ledger
   report = Report {

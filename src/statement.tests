@@ -1,0 +1,42 @@
+import ./case_file { Case }
+import ./samples { allowance_json, overpaid_slip, underpaid_slip }
+import ./slips { Slip }
+
+// The example before any event, with these slips in place of its own.
+fn case_with(take given: List<Slip>) -> Case {
+  Case { ..Case.parse(allowance_json), slips: given, events: [] }
+}
+
+test "a case with no mistakes says so" {
+  expect write(case_with([]).work_out()) == "No slip was overpaid or underpaid.\n"
+}
+
+test "arrears are listed for each party" {
+  expect write(case_with([underpaid_slip("2026-12-31", 100)]).work_out()).ends_with("""
+    The employee owes nothing.
+    The employer owes the employee 76.00 in arrears.
+    The employer owes the tax office 19.00 in arrears.
+    The employer owes the pension fund 5.00 in arrears.
+
+    """)
+}
+
+test "the last line says what becomes of the employee's debt" {
+  var case = case_with([overpaid_slip("2026-12-31")])
+  expect write(case.work_out()).ends_with("\nThese deductions clear what the employee owes.\n")
+
+  case.future_pay = []
+  expect write(case.work_out())
+    .ends_with("\n152.00 is left to recover from pay that isn't forecast yet.\n")
+
+  case.permitted_deductions.write_off_up_to = 152
+  case.events = [:leaving(case_file.LeavingEvent { last_day: case.claimed_on, final_pay: none })]
+  expect write(case.work_out())
+    .ends_with("\n152.00 is left after the leaver's last pay. It's small, so write it off.\n")
+}
+
+test "tax that the employee is asked for is marked" {
+  var case = case_with([overpaid_slip("2025-12-31")])
+  case.tables.closed_tax_basis = :gross
+  expect write(case.work_out()).contains("tax closed (gross basis), pension closed\n")
+}
