@@ -1,0 +1,205 @@
+// Compares the library with slow, plain models, which count in cents and share none of its code.
+import time { Date }
+import ./assessment { Account }
+import ./deductions { Deduction, Limits, Pay }
+import ./money { Amount, Money }
+import ./recovery { Leaving, Policy, Recovery }
+import ./samples { day, sample_tables }
+import ./slips { Line, Slip, Treatment }
+import ./tables { Basis, Tables }
+
+fn cents(count: Int) -> Money { Amount.units(count) }
+
+// Amounts are spread over all of the sample's tax bands.
+type Item { paid: u16, correct: u16, is_right: Bool, treatment: Treatment }
+
+fn Item.paid_cents(self) -> Int { Int(@paid) * 7 }
+
+fn Item.correct_cents(self) -> Int {
+  if @is_right { @paid_cents() } else { Int(@correct) * 7 }
+}
+
+type Payment { net: Int, tax: Int, pension: Int }
+
+// The sample's tables: 5% to the pension, then 20% tax above 1,000.00 and 40% above 4,000.00.
+fn run_payroll(items: [Item], amount_of: fn(Item) -> Int) -> Payment {
+  pension = (items.filter(item => item.treatment == :ordinary).sum(amount_of) * 5 + 50) / 100
+  taxed = items.filter(item => item.treatment != :tax_free).sum(amount_of) - pension
+  tax = (max(taxed - 100_000, 0) * 20 + max(taxed - 400_000, 0) * 20 + 50) / 100
+  Payment { net: items.sum(amount_of) - pension - tax, tax, pension }
+}
+
+// How old each month is on 2027-01-08, by the sample's tables.
+table Period | month: Str | is_too_old: Bool | is_tax_open: Bool | is_pension_open: Bool {
+  ancient    | "2024-03"  | true             | false             | false
+  stale      | "2024-12"  | true             | false             | false
+  closed     | "2025-06"  | false            | false             | false
+  open       | "2026-02"  | false            | true              | false
+  summer     | "2026-08"  | false            | true              | true
+  recent     | "2026-12"  | false            | true              | true
+}
+
+// What one party was paid too much, less what it was paid too little.
+type Excess { recent: Int = 0, closed: Int = 0, too_old: Int = 0 }
+
+fn expect_account(account: Account, excess: Excess) {
+  position = excess.recent + min(excess.closed, 0) + min(excess.too_old, 0)
+  expect account.claimable.units == max(position, 0)
+  expect account.arrears.units == max(-position, 0)
+  expect account.closed.units == max(excess.closed, 0)
+  expect account.too_old.units == max(excess.too_old, 0)
+}
+
+test "an assessment matches running the payroll again with the correct pay" (
+  entries: List<(Period, Item)>,
+  tax_basis: Basis,
+  pension_basis: Basis,
+) {
+  var given = List<Slip>(), employee = Excess {}, office = Excess {}, fund = Excess {}
+  for period in Period.all {
+    items = entries.filter(entry => entry.0 == period).map(entry => entry.1)
+    paid = run_payroll(items, item => item.paid_cents())
+    correct = run_payroll(items, item => item.correct_cents())
+    given.push(Slip {
+      paid_on: day("{period.month}-28"),
+      lines: items.map(item => Line {
+        name: "pay",
+        paid: cents(item.paid_cents()),
+        correct: cents(item.correct_cents()),
+        treatment: item.treatment,
+      }),
+      tax: cents(paid.tax),
+      pension: cents(paid.pension),
+    })
+
+    net = paid.net - correct.net
+    tax = paid.tax - correct.tax
+    pension = paid.pension - correct.pension
+    if period.is_too_old {
+      employee.too_old += net
+      office.too_old += tax
+      fund.too_old += pension
+      continue
+    }
+
+    employee.recent += net
+    if period.is_tax_open {
+      office.recent += tax
+    } else if tax_basis == :gross {
+      employee.recent += tax
+    } else {
+      office.closed += tax
+    }
+
+    if period.is_pension_open {
+      fund.recent += pension
+    } else if pension_basis == :gross {
+      employee.recent += pension
+    } else {
+      fund.closed += pension
+    }
+  }
+
+  rules = Tables {
+    ..sample_tables(),
+    closed_tax_basis: tax_basis,
+    closed_pension_basis: pension_basis,
+  }
+
+  assessed = assessment.assess(given, rules, day("2027-01-08"))
+  expect_account(assessed.employee, employee)
+  expect_account(assessed.tax_office, office)
+  expect_account(assessed.pension_fund, fund)
+}
+
+type Rank = Int where 1 <= it <= 5
+type WholePercent = Int where 0 <= it <= 100
+type Small = Int where 0 <= it <= 40
+type Wage { net: u8, others: List<(Rank, Small)> }
+type Terms { protected: Small, percent: WholePercent, final_percent: WholePercent }
+
+const recovery_rank = 3
+
+// Takes a cent at a time, until one more would break a rule.
+fn most_allowed(wage: Wage, protected: Int, percent: Int, owed: Int) -> Int {
+  senior = wage.others.filter(other => other.0 <= recovery_rank).sum(other => Int(other.1))
+  var taken = 0
+  while taken < owed
+      and wage.net - senior - (taken + 1) >= protected
+      and (taken + 1) * 100 <= wage.net * percent {
+    taken += 1
+  }
+
+  taken
+}
+
+fn pay_day(week: Int) -> Date {
+  day("2027-01-08").plus_days(7 * week) else panic("it's in range")
+}
+
+fn Wage.as_pay(self, week: Int) -> Pay {
+  var others = List<Deduction>()
+  for at, (priority, amount) in @others {
+    others.push(Deduction { kind: "{at}", amount: cents(amount), priority })
+  }
+
+  Pay { on: pay_day(week), net: cents(@net), deductions: others }
+}
+
+fn recovery_of(debt: Int, terms: Terms) -> Recovery {
+  line = Line { name: "meals", paid: cents(debt), correct: 0, treatment: :tax_free }
+  slip = Slip { paid_on: day("2026-12-31"), lines: [line], tax: 0, pension: 0 }
+  limits = Limits {
+    protected: cents(terms.protected),
+    percent: money.Rate(terms.percent),
+    priority: recovery_rank,
+  }
+
+  Recovery.new(assessment.assess([slip], sample_tables(), day("2027-01-08")), Policy {
+    limits,
+    final_percent: money.Rate(terms.final_percent),
+  })
+}
+
+test "a schedule matches taking a cent at a time, and can be carried out" (
+  debt: u8,
+  terms: Terms,
+  wages: List<Wage>,
+  leaves: (Small, Wage)?,
+) {
+  var progress = recovery_of(debt, terms), forecast = List<Pay>(), real_wages = copy wages
+  for week, wage in wages { forecast.push(wage.as_pay(week)) }
+  if leaves is some((weeks, final_wage)) {
+    real_wages.truncate(weeks)
+    week = real_wages.size
+    progress.leave(Leaving { last_day: pay_day(week), final_pay: final_wage.as_pay(week) })
+    real_wages.push(final_wage)
+  }
+
+  planned = progress.schedule(forecast)
+  var owed = Int(debt), done = 0
+  for week, wage in real_wages {
+    if owed == 0 { break }
+    is_final = leaves is not none and week == real_wages.size - 1
+    percent = if is_final { terms.final_percent } else { terms.percent }
+    taken = most_allowed(wage, terms.protected, percent, owed)
+    installment = planned.installments[week]
+    expect installment.on == pay_day(week) and installment.recovery.units == taken
+
+    // No deduction gives up more than it has, or anything while the take-home could spare it.
+    for part in installment.displaced {
+      expect wage.as_pay(week).deductions
+        .any(other => other.kind == part.kind and other.amount >= part.amount)
+      expect installment.take_home.units == terms.protected
+    }
+
+    // Carrying out one installment leaves the rest of the plan as it was.
+    progress.record_pay(wage.as_pay(week), cents(taken))
+    owed -= taken
+    done += 1
+    expect progress.schedule(forecast).installments == planned.installments[done..]
+  }
+
+  expect planned.installments.size == done and planned.remainder.units == owed
+  expect progress.ledger.overall().recovered.units == debt - owed
+}

@@ -1,0 +1,60 @@
+#!/usr/bin/env python3
+"""Runs the built program on 100,000 slips, and on weekly pay up to the end of the calendar."""
+import datetime
+import json
+import os
+import subprocess
+from decimal import Decimal
+
+SLIPS = 100_000
+claimed_on = datetime.date(2027, 1, 8)
+weeks = (datetime.date.max - claimed_on).days // 7 + 1
+lines = [
+    {"name": "salary", "paid": 3000, "correct": 3000},
+    {"name": "allowance", "paid": 200, "correct": 0},
+]
+days = [claimed_on - datetime.timedelta(n) for n in range(SLIPS)]
+case = json.dumps({
+    "claimed_on": str(claimed_on),
+    "tables": {
+        "claim_months": 12_000,
+        "pension_refund_months": 6,
+        "tax_years": [
+            {
+                "from": f"{year}-01-01",
+                "to": f"{year}-12-31",
+                "open_until": f"{year + 1}-03-31",
+                "tax": [{"above": 1000, "percent": 20}],
+                "pension": [{"above": 0, "percent": 5}],
+            }
+            for year in range(days[-1].year, claimed_on.year + 1)
+        ],
+    },
+    "permitted_deductions": {
+        "protected": 500,
+        "percent": 10,
+        "recovery_priority": 2,
+        "priorities": {"support": 1, "savings": 3},
+    },
+    "slips": [{"paid_on": str(day), "tax": 408, "pension": 160, "lines": lines} for day in days],
+    "future_pay": [{
+        "on": str(claimed_on),
+        "interval": "week",
+        "times": weeks,
+        "net": 610,
+        "deductions": {"support": 100, "savings": 5},
+    }],
+})
+
+
+def run(*options):
+    command = [os.environ["PROGRAM"], *options]
+    return subprocess.run(command, input=case, stdout=subprocess.PIPE, text=True, check=True).stdout
+
+
+remainder = SLIPS * 152 - weeks * 10
+report = json.loads(run("--json"), parse_float=Decimal)
+assert report["overpaid"] == sum(report["balance"].values()) == SLIPS * 200
+assert len(report["schedule"]["installments"]) == weeks
+assert report["schedule"]["remainder"] == remainder
+assert run().endswith(f"{remainder:,}.00 is left to recover from pay that isn't forecast yet.\n")
