@@ -50,6 +50,7 @@ pub spec fn Installment.is_fair(self, pay: Pay, limits: Limits) -> Bool {
 
 // Recovers as much of `wanted` as the limits allow.
 pub fn deduct(pay: Pay, limits: Limits, wanted: Money) -> Installment fails money.TooLarge {
+  claim fails == (pay.deducted() > money.max_money)
   claim if succeeds { result.is_fair(pay, limits) }
   claim if succeeds {
     spare = max(pay.net - pay.senior(limits) - limits.protected, 0)
