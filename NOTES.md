@@ -22,3 +22,30 @@ in more than one way, this is the reading that was taken.
 4. Recovered, written-off and outstanding amounts add up to the overpayment, to the cent.
 5. I'm never asked for pay that's too old to claim, or for tax or pension that can be reversed.
 6. No more is taken from me than I owe, and nothing is taken from pay that I won't get once I leave.
+
+## Other rules
+- An underpayment never expires. One that's past the time limit first cancels overpayments that are
+  too, and then reduces the claim. A recent one is never set against an overpayment that's too old.
+- An underpayment is offset party by party: net against net, tax against tax, pension against
+  pension. What's left is reported as arrears, and paying those is up to payroll.
+- The tax office's and the fund's amounts are net positions over all years. The slips' rows give the
+  figures for each period's correction.
+- Tax and pension on pay that's too old aren't reversed, since the employee keeps that pay.
+- A time limit includes its last day. In a shorter month, that's the month's last day.
+- Tax and pension are rounded to the nearest cent, with halves up. The percentage limit rounds down.
+- A slip that's within the tolerance is taken at what it really withheld, as far as the overpayment
+  can account for that.
+- Slips may be in any order. Two of the same date, or one after the claim, are refused. A correct slip
+  isn't checked against the tables.
+- Deductions come out of net pay, so they don't change future tax. There's no interest, and no notice
+  period: the first is taken from the first pay on or after the claim.
+- Lower deductions give way from the lowest up, and the last listed first, only as far as the protected
+  amount needs. What they give up is reported, and isn't carried forward.
+- Recording a pay day drops the forecast up to that date. A recorded deduction that breaks the limits
+  is refused.
+- A leaver's forecast stops at the last day, or just before the final pay if that's sooner. A later
+  notice replaces an earlier one.
+- A leaver's small remainder is only proposed as a write-off. It's outstanding until one is recorded.
+- No amount may be above 1,000,000,000,000. Nor may a slip's gross, a day's deductions, or the total
+  overpaid or underpaid.
+- A deduction with no priority is refused, and so is a name in the case file that isn't known.
