@@ -24,6 +24,10 @@ pub type Recovery {
   pub readonly history: List<Installment> = [],  // the pay days that were recorded, in order
   pub readonly leaving: Leaving? = none,
 }
+  // No event changes the overpayment or the limits.
+  claim every method {
+    @ledger.overpaid == old @ledger.overpaid and @policy == old @policy
+  }
 
 pub data Schedule {
   installments: List<Installment>,  // one for each pay day, until the debt is cleared
@@ -53,6 +57,7 @@ pub PayError is Shown {
 
 pub fn Recovery.new(assessed: Assessment, policy: Policy) -> Recovery {
   claim result.owed() == assessed.employee.claimable
+  claim result.ledger.overpaid == assessed.overpaid and result.policy == policy
 
   Recovery { claimed_on: assessed.claimed_on, policy, ledger: Ledger.new(assessed) }
 }
@@ -165,12 +170,15 @@ fn Recovery.is_usual_pay_day(self, on: Date) -> Bool {
 }
 
 fn Recovery.limits_on(self, on: Date) -> Limits {
+  claim result == @policy.limits or (@final_pay()?.on == on and result == @final_limits())
+
   if @final_pay()?.on == on { @final_limits() } else { @policy.limits }
 }
 
 fn Recovery.final_limits(self) -> Limits {
   // Leaving doesn't weaken the protected amount, or any other deduction's rank.
   claim result.protected == @policy.limits.protected and result.priority == @policy.limits.priority
+  claim result.percent == @policy.limits.percent or @policy.final_percent == result.percent
 
   Limits { ..@policy.limits, percent: @policy.final_percent else @policy.limits.percent }
 }
