@@ -50,6 +50,64 @@ pub spec fn Slip.underpaid(self) -> Int {
   @lines.sum(line => max(line.correct.units - line.paid.units, 0))
 }
 
+// A slip's lines as they were paid, as they should have been, or as far as the two agree.
+pub type Version = paid | correct | undisputed
+
+spec fn Line.cents(self, version: Version) -> Int {
+  match version {
+    :paid => @paid.units
+    :correct => @correct.units
+    :undisputed => min(@paid.units, @correct.units)
+  }
+}
+
+spec fn gross_of(lines: [Line], version: Version) -> Int { lines.sum(line => line.cents(version)) }
+
+spec fn taxed_of(lines: [Line], version: Version) -> Int {
+  lines.sum(line => if line.treatment == :tax_free { 0 } else { line.cents(version) })
+}
+
+spec fn pensionable_of(lines: [Line], version: Version) -> Int {
+  lines.sum(line => if line.treatment == :ordinary { line.cents(version) } else { 0 })
+}
+
+// A Split in cents, as claims count them.
+pub spec data Cents { net: Int, tax: Int, pension: Int }
+
+pub spec fn Split.cents(self) -> Cents {
+  Cents { net: @net.units, tax: @tax.units, pension: @pension.units }
+}
+
+// What payroll makes of one version of the slip, by the year's bands.
+pub spec fn Slip.by_tables(self, version: Version, year: TaxYear) -> Cents {
+  pension = tables.rounded_charge(year.pension, pensionable_of(@lines, version))
+  tax = tables.rounded_charge(year.tax, taxed_of(@lines, version) - pension)
+  Cents { net: gross_of(@lines, version) - pension - tax, tax, pension }
+}
+
+// What was really withheld beyond the charge on the undisputed pay, as far as the overpayment
+// accounts for it. The rest of the overpayment reached the employee.
+pub spec fn Slip.over(self, year: TaxYear) -> Cents {
+  base = @by_tables(:undisputed, year)
+  pension = min(max(@pension.units - base.pension, 0), @overpaid())
+  tax = min(max(@tax.units - base.tax, 0), @overpaid() - pension)
+  Cents { net: @overpaid() - pension - tax, tax, pension }
+}
+
+// What the correct pay would have added to the undisputed pay.
+pub spec fn Slip.under(self, year: TaxYear) -> Cents {
+  base = @by_tables(:undisputed, year)
+  due = @by_tables(:correct, year)
+  Cents { net: due.net - base.net, tax: due.tax - base.tax, pension: due.pension - base.pension }
+}
+
+// Whether what was withheld is within `tolerance` of the bands.
+pub spec fn Slip.is_explained(self, year: TaxYear, tolerance: Money) -> Bool {
+  expected = @by_tables(:paid, year)
+  (@tax.units - expected.tax).abs() <= tolerance.units
+    and (@pension.units - expected.pension).abs() <= tolerance.units
+}
+
 pub fn Slip.is_correct(self) -> Bool { @lines.all(line => line.paid == line.correct) }
 
 // Both mistakes are measured from the undisputed pay, which is the part of each line that was both
@@ -59,11 +117,34 @@ pub fn Slip.rework(self, year: TaxYear, tolerance: Money) -> Mistake
   claim if succeeds { result.over.gross().units == @overpaid() }
   claim if succeeds { result.under.gross().units == @underpaid() }
 
+  claim if succeeds {
+    result.over.cents() == @over(year) and result.under.cents() == @under(year)
+  }
+
+  claim succeeds
+    == (@is_explained(year, tolerance)
+      and max(gross_of(@lines, :paid), gross_of(@lines, :correct)) <= money.max_money.units)
+
+  // On a slip that agrees with the tables, the mistakes come to just what the employee really got,
+  // less what they should have. The same goes for the tax office and the fund.
+  claim if succeeds and @is_explained(year, 0) {
+    due = @by_tables(:correct, year)
+    received = gross_of(@lines, :paid) - @tax.units - @pension.units
+    (result.over.net - result.under.net).units == received - due.net
+      and (result.over.tax - result.under.tax).units == @tax.units - due.tax
+      and (result.over.pension - result.under.pension).units == @pension.units - due.pension
+  }
+
   // No more is reversed than was withheld.
   claim if succeeds { result.over.tax <= @tax and result.over.pension <= @pension }
 
   var paid = Earnings {}, undisputed = Earnings {}, correct = Earnings {}
-  for line in @lines {
+  for at, line in @lines {
+    invariant paid.is_total_of(@lines[..at], :paid)
+    invariant undisputed.is_total_of(@lines[..at], :undisputed)
+    invariant correct.is_total_of(@lines[..at], :correct)
+    invariant undisputed.is_part_of(paid) and undisputed.is_part_of(correct)
+
     paid.add(line.paid, line.treatment)
     undisputed.add(min(line.paid, line.correct), line.treatment)
     correct.add(line.correct, line.treatment)
@@ -78,6 +159,8 @@ pub fn Slip.rework(self, year: TaxYear, tolerance: Money) -> Mistake
     fail SlipError.tax_differs(@paid_on, @tax, expected.tax)
   }
 
+  proof withholding_follows_pay(undisputed, paid, year)
+  proof withholding_follows_pay(undisputed, correct, year)
   base = undisputed.withholding(year)
   withheld = Withholding { tax: @tax, pension: @pension }
   Mistake {
@@ -90,6 +173,17 @@ type Earnings { gross: Money = 0, taxed: Money = 0, pensionable: Money = 0 }
   where pensionable <= taxed <= gross
 
 type Withholding { tax: Money, pension: Money }
+
+spec fn Earnings.is_total_of(self, lines: [Line], version: Version) -> Bool {
+  @gross.units == gross_of(lines, version)
+    and @taxed.units == taxed_of(lines, version)
+    and @pensionable.units == pensionable_of(lines, version)
+}
+
+// Whether `whole` has at least as much pay of each treatment.
+spec fn Earnings.is_part_of(self, whole: Earnings) -> Bool {
+  0 <= whole.pensionable - @pensionable <= whole.taxed - @taxed <= whole.gross - @gross
+}
 
 fn Earnings.add(edit self, amount: Money, treatment: Treatment) {
   gross = money.add(@gross, amount)
@@ -104,6 +198,24 @@ fn Earnings.add(edit self, amount: Money, treatment: Treatment) {
 fn Earnings.withholding(self, year: TaxYear) -> Withholding {
   pension = tables.charge(year.pension, @pensionable)
   Withholding { tax: tables.charge(year.tax, @taxed - pension), pension }
+}
+
+// More pay never has less withheld, and the rise in what's withheld is no more than that in pay.
+proof fn withholding_follows_pay(part: Earnings, whole: Earnings, year: TaxYear) {
+  require part.is_part_of(whole)
+
+  spec before = part.withholding(year)
+  spec after = whole.withholding(year)
+
+  claim before.tax <= after.tax and before.pension <= after.pension
+  claim after.tax - before.tax + after.pension - before.pension <= whole.gross - part.gross
+
+  tables.charge_follows_pay(year.pension, part.pensionable.units, whole.pensionable.units)
+  tables.charge_follows_pay(
+    year.tax,
+    (part.taxed - before.pension).units,
+    (whole.taxed - after.pension).units,
+  )
 }
 
 // Splits the `gross` that raised the withholding from `before` to `after`. The limits matter only
