@@ -3,8 +3,8 @@ pub module
 
 import time { Date }
 import ./money { Amount }
-import ./slips { Mistake, Slip, SlipError, Split }
-import ./tables { Basis, Tables }
+import ./slips { Cents, Mistake, Slip, SlipError, Split }
+import ./tables { Basis, Tables, TaxYear }
 
 pub type Party = employee | tax_office | pension_fund
 
@@ -17,6 +17,61 @@ pub data Routes { net: Route, tax: Route, pension: Route }
 // What was wrong with one slip. Its underpayments take the same routes as its overpayments.
 pub data Finding { paid_on: Date, mistake: Mistake, routes: Routes }
 
+pub spec fn Finding.surplus(self, route: Route) -> Int {
+  (@routes.portion(@mistake.over, route) - @routes.portion(@mistake.under, route)).units
+}
+
+// How much of one mistake takes this route, going by the dates in the tables.
+pub spec fn routed(
+  mistake: Cents,
+  route: Route,
+  paid_on: Date,
+  year: TaxYear,
+  rules: Tables,
+  claimed_on: Date,
+) -> Int {
+  is_in_time = tables.is_within(rules.claim_months, paid_on, claimed_on)
+  if is_in_time == (route.standing == :too_old) { return 0 }
+
+  is_tax_closed = claimed_on > year.open_until
+  is_pension_closed = not tables.is_within(rules.pension_refund_months, paid_on, claimed_on)
+  repays_tax = is_tax_closed and rules.closed_tax_basis == :gross
+  repays_pension = is_pension_closed and rules.closed_pension_basis == :gross
+  match (route.party, route.standing) {
+    (:employee, :claimable) => mistake.net
+      + (if repays_tax { mistake.tax } else { 0 })
+      + (if repays_pension { mistake.pension } else { 0 })
+    (:tax_office, :claimable) if not is_tax_closed => mistake.tax
+    (:pension_fund, :claimable) if not is_pension_closed => mistake.pension
+    (:tax_office, :closed) if is_tax_closed and not repays_tax => mistake.tax
+    (:pension_fund, :closed) if is_pension_closed and not repays_pension => mistake.pension
+    (:employee, :too_old) => mistake.net
+    (:tax_office, :too_old) => mistake.tax
+    (:pension_fund, :too_old) => mistake.pension
+    else => 0
+  }
+}
+
+// How much more a slip paid along this route than it should have, in cents. It may be negative.
+pub spec fn surplus(slip: Slip, route: Route, rules: Tables, claimed_on: Date) -> Int {
+  year = rules.year_of(slip.paid_on) else return 0
+  routed(slip.over(year), route, slip.paid_on, year, rules, claimed_on)
+    - routed(slip.under(year), route, slip.paid_on, year, rules, claimed_on)
+}
+
+// The most that a slip may add to the employee's debt, in cents: nothing if it's too old, and
+// otherwise what it overpaid, less what can be reversed and the net pay that it left out.
+pub spec fn most_repayable(slip: Slip, rules: Tables, claimed_on: Date) -> Int {
+  year = rules.year_of(slip.paid_on) else return 0
+  if not tables.is_within(rules.claim_months, slip.paid_on, claimed_on) { return 0 }
+
+  is_refundable = tables.is_within(rules.pension_refund_months, slip.paid_on, claimed_on)
+  slip.overpaid()
+    - slip.under(year).net
+    - (if claimed_on <= year.open_until { slip.over(year).tax } else { 0 })
+    - (if is_refundable { slip.over(year).pension } else { 0 })
+}
+
 pub fn examine(slip: Slip, rules: Tables, claimed_on: Date) -> Finding
     fails SlipError | money.TooLarge {
   claim if succeeds { result.mistake.over.gross().units == slip.overpaid() }
@@ -25,6 +80,18 @@ pub fn examine(slip: Slip, rules: Tables, claimed_on: Date) -> Finding
     every route in [result.routes.net, result.routes.tax, result.routes.pension] {
       route.standing == :too_old
     }
+  }
+
+  claim if succeeds { result.paid_on == slip.paid_on }
+  claim if succeeds {
+    every route: Route {
+      result.surplus(route) == surplus(slip, route, rules, claimed_on)
+    }
+  }
+
+  claim if succeeds {
+    result.surplus(Route { party: :employee, standing: :claimable })
+      <= most_repayable(slip, rules, claimed_on)
   }
 
   year = rules.year_of(slip.paid_on) else fail SlipError.no_tax_year(slip.paid_on)
