@@ -2,7 +2,7 @@
 pub module
 
 import time { Date }
-import ./findings { Finding, Party, Route }
+import ./findings { Finding, Party, Route, Standing }
 import ./money { Amount, Money }
 import ./slips { Slip }
 import ./tables { Tables }
@@ -75,6 +75,30 @@ pub fn assess(all_slips: [Slip], rules: Tables, claimed_on: Date) -> Assessment
       <= all_slips.sum(slip => overpaid_in_time(slip, rules, claimed_on))
   }
 
+  // Recent underpayments come off that bound in full, so none is spent on pay that's too old.
+  claim if succeeds {
+    (result.employee.position() + result.tax_office.position() + result.pension_fund.position())
+      <= all_slips.sum(slip => surplus_in_time(slip, rules, claimed_on))
+  }
+
+  // The employee isn't asked for pay that's too old, or for tax or pension that can be reversed.
+  claim if succeeds {
+    result.employee.position()
+      <= all_slips.sum(slip => findings.most_repayable(slip, rules, claimed_on))
+  }
+
+  // Each party's account is just what the slips and the tables' dates make it.
+  claim if succeeds {
+    every party: Party {
+      result.account(party).follows_from(all_slips, party, rules, claimed_on)
+    }
+  }
+
+  // No slip is counted twice, or before it was paid.
+  claim if succeeds {
+    has_usable_dates(all_slips, claimed_on) and result.claimed_on == claimed_on
+  }
+
   check_dates(all_slips, claimed_on)
   var found = List<Finding>(), overpaid: Money = 0, underpaid: Money = 0
   var employee = Pots {}, tax_office = Pots {}, pension_fund = Pots {}
@@ -86,6 +110,14 @@ pub fn assess(all_slips: [Slip], rules: Tables, claimed_on: Date) -> Assessment
     invariant (
       employee.claimable.over + tax_office.claimable.over + pension_fund.claimable.over
     ).units <= all_slips[..at].sum(done => overpaid_in_time(done, rules, claimed_on))
+
+    invariant employee.in_time() + tax_office.in_time() + pension_fund.in_time()
+      == all_slips[..at].sum(done => surplus_in_time(done, rules, claimed_on))
+    invariant employee.claimable.surplus()
+      <= all_slips[..at].sum(done => findings.most_repayable(done, rules, claimed_on))
+    invariant employee.is_total_of(all_slips[..at], :employee, rules, claimed_on)
+    invariant tax_office.is_total_of(all_slips[..at], :tax_office, rules, claimed_on)
+    invariant pension_fund.is_total_of(all_slips[..at], :pension_fund, rules, claimed_on)
 
     if slip.is_correct() { continue }
     finding = findings.examine(slip, rules, claimed_on)
@@ -113,10 +145,57 @@ spec fn overpaid_in_time(slip: Slip, rules: Tables, claimed_on: Date) -> Int {
   if tables.is_within(rules.claim_months, slip.paid_on, claimed_on) { slip.overpaid() } else { 0 }
 }
 
+spec fn surplus_in_time(slip: Slip, rules: Tables, claimed_on: Date) -> Int {
+  is_in_time = tables.is_within(rules.claim_months, slip.paid_on, claimed_on)
+  if is_in_time { slip.overpaid() - slip.underpaid() } else { 0 }
+}
+
+spec fn total_surplus(
+  all_slips: [Slip],
+  party: Party,
+  standing: Standing,
+  rules: Tables,
+  claimed_on: Date,
+) -> Int {
+  all_slips.sum(slip => findings.surplus(slip, Route { party, standing }, rules, claimed_on))
+}
+
+// What the party is asked for, in cents. It's negative if the employer owes arrears.
+spec fn Account.position(self) -> Int { (@claimable - @arrears).units }
+
+// A surplus that's closed or too old is never claimed, but such a shortfall reduces the claim.
+spec fn Account.follows_from(
+  self,
+  all_slips: [Slip],
+  party: Party,
+  rules: Tables,
+  claimed_on: Date,
+) -> Bool {
+  claimable = total_surplus(all_slips, party, :claimable, rules, claimed_on)
+  closed = total_surplus(all_slips, party, :closed, rules, claimed_on)
+  too_old = total_surplus(all_slips, party, :too_old, rules, claimed_on)
+  @position() == claimable + min(closed, 0) + min(too_old, 0)
+    and @closed.units == max(closed, 0)
+    and @too_old.units == max(too_old, 0)
+}
+
+spec fn has_usable_dates(all_slips: [Slip], claimed_on: Date) -> Bool {
+  every at, slip in all_slips {
+    slip.paid_on <= claimed_on
+      and every earlier in 0..at { all_slips[earlier].paid_on != slip.paid_on }
+  }
+}
+
 // A slip that was handed in twice would be claimed twice.
 fn check_dates(all_slips: [Slip], claimed_on: Date) {
+  claim succeeds == has_usable_dates(all_slips, claimed_on)
+
   var seen = Set<Date>()
-  for slip in all_slips {
+  for at, slip in all_slips {
+    invariant every date: Date {
+      seen.has(date) == any done in 0..at { all_slips[done].paid_on == date }
+    }
+
     if slip.paid_on > claimed_on { fail AssessmentError.future_slip(slip.paid_on) }
     if seen.has(slip.paid_on) { fail AssessmentError.repeated_slip(slip.paid_on) }
     seen.add(slip.paid_on)
@@ -130,6 +209,8 @@ fn Pot.add(edit self, finding: Finding, route: Route) {
   @under += finding.routes.portion(finding.mistake.under, route)
 }
 
+spec fn Pot.surplus(self) -> Int { (@over - @under).units }
+
 fn Pot.overpayment_left(self) -> Money { money.excess(@over, @under) }
 fn Pot.underpayment_left(self) -> Money { money.excess(@under, @over) }
 
@@ -138,6 +219,20 @@ type Pots { claimable: Pot = Pot {}, closed: Pot = Pot {}, too_old: Pot = Pot {}
 
 fn Pots.over(self) -> Amount { @claimable.over + @closed.over + @too_old.over }
 fn Pots.under(self) -> Amount { @claimable.under + @closed.under + @too_old.under }
+
+spec fn Pots.in_time(self) -> Int { @claimable.surplus() + @closed.surplus() }
+
+spec fn Pots.is_total_of(
+  self,
+  all_slips: [Slip],
+  party: Party,
+  rules: Tables,
+  claimed_on: Date,
+) -> Bool {
+  @claimable.surplus() == total_surplus(all_slips, party, :claimable, rules, claimed_on)
+    and @closed.surplus() == total_surplus(all_slips, party, :closed, rules, claimed_on)
+    and @too_old.surplus() == total_surplus(all_slips, party, :too_old, rules, claimed_on)
+}
 
 fn Pots.add(edit self, finding: Finding, party: Party) {
   @claimable.add(finding, Route { party, standing: :claimable })

@@ -108,7 +108,14 @@ pub spec fn Slip.is_explained(self, year: TaxYear, tolerance: Money) -> Bool {
     and (@pension.units - expected.pension).abs() <= tolerance.units
 }
 
-pub fn Slip.is_correct(self) -> Bool { @lines.all(line => line.paid == line.correct) }
+pub fn Slip.is_correct(self) -> Bool {
+  claim if result { @overpaid() == 0 and @underpaid() == 0 }
+  claim every year: TaxYear {
+    if result { @by_tables(:correct, year) == @by_tables(:undisputed, year) }
+  }
+
+  @lines.all(line => line.paid == line.correct)
+}
 
 // Both mistakes are measured from the undisputed pay, which is the part of each line that was both
 // paid and due. So equal mistakes in lines that are treated alike cancel exactly, in any band.
