@@ -35,10 +35,24 @@ pub spec fn Pay.senior(self, limits: Limits) -> Amount {
   })
 }
 
+// The most that the limits let a recovery take from this pay.
+pub spec fn Pay.most_recoverable(self, limits: Limits) -> Amount {
+  spare = max(@net - @senior(limits) - limits.protected, 0)
+  min(spare, money.share(@net, limits.percent))
+}
+
+pub spec fn Deduction.is_part_of(self, whole: Deduction) -> Bool {
+  @kind == whole.kind and @priority == whole.priority and @amount <= whole.amount
+}
+
 pub spec fn Installment.is_fair(self, pay: Pay, limits: Limits) -> Bool {
   @on == pay.on
     and @take_home == pay.net - @recovery - pay.deducted() + @displaced.sum(part => part.amount)
     and (every part in @displaced { part.priority > limits.priority })
+    and (every part in @displaced {
+      any whole in pay.deductions { part.is_part_of(whole) }
+    })
+    and (@displaced.size == 0 or @take_home == limits.protected)
     and @recovery.units * 1_000_000 <= pay.net.units * limits.percent.units
     and if @recovery == 0 {
       @displaced.size == 0
@@ -52,10 +66,7 @@ pub spec fn Installment.is_fair(self, pay: Pay, limits: Limits) -> Bool {
 pub fn deduct(pay: Pay, limits: Limits, wanted: Money) -> Installment fails money.TooLarge {
   claim fails == (pay.deducted() > money.max_money)
   claim if succeeds { result.is_fair(pay, limits) }
-  claim if succeeds {
-    spare = max(pay.net - pay.senior(limits) - limits.protected, 0)
-    result.recovery == min(wanted, min(spare, money.share(pay.net, limits.percent)))
-  }
+  claim if succeeds { result.recovery == min(wanted, pay.most_recoverable(limits)) }
 
   var senior: Money = 0, total: Money = 0
   for deduction in pay.deductions {
@@ -85,7 +96,7 @@ fn displace(take juniors: List<Deduction>, shortfall: Money) -> List<Deduction> 
   claim result.sum(part => part.amount)
     == min(shortfall, (old juniors).sum(junior => junior.amount))
   claim every part in result {
-    any junior in old juniors { part.priority == junior.priority }
+    any junior in old juniors { part.is_part_of(junior) }
   }
 
   claim if shortfall == 0 { result.size == 0 }

@@ -40,3 +40,8 @@ test "on a day with no recovery, the other deductions are left alone" {
 test "deductions that add up to too much are refused" {
   expect deduct(pay(2000, [support(money.max_money), gym(1)]), limits, 900) fails money.TooLarge {}
 }
+
+test "of two lower deductions that tie, the last listed gives way first" {
+  club = Deduction { ..gym(200), kind: "club" }
+  expect deduct(pay(2000, [gym(330), club]), limits, 900).displaced == [club, gym(30)]
+}
