@@ -31,7 +31,11 @@ pub NotOwed is Shown {
 pub fn Ledger.new(assessed: Assessment) -> Ledger {
   claim result.overpaid == assessed.overpaid
   claim every party: Party {
-    result.balance(party).outstanding == assessed.account(party).claimable
+    account = assessed.account(party)
+    balance = result.balance(party)
+    balance.outstanding == account.claimable
+      and balance.recovered == account.offset
+      and balance.written_off == account.too_old + account.closed
   }
 
   Ledger {
@@ -61,6 +65,8 @@ pub fn Ledger.balance(self, party: Party) -> Balance {
 // The three parties' balances together.
 pub fn Ledger.overall(self) -> Balance {
   claim result.recovered + result.written_off + result.outstanding == @overpaid
+  claim result.recovered == [@employee, @tax_office, @pension_fund].sum(each => each.recovered)
+  claim result.outstanding == [@employee, @tax_office, @pension_fund].sum(each => each.outstanding)
 
   Balance {
     recovered: @employee.recovered + @tax_office.recovered + @pension_fund.recovered,
@@ -71,20 +77,31 @@ pub fn Ledger.overall(self) -> Balance {
 
 pub type Settlement = recovered | written_off
 
+// Whether this is `before`, with `amount` moved out of what that party alone has outstanding.
+pub spec fn Ledger.is_settlement_of(
+  self,
+  before: Ledger,
+  party: Party,
+  how: Settlement,
+  amount: Money,
+) -> Bool {
+  every each: Party {
+    was = before.balance(each)
+    now = @balance(each)
+    moved: Money = if each == party { amount } else { 0 }
+    now.outstanding == was.outstanding - moved
+      and now.recovered == was.recovered + (if how == :recovered { moved } else { 0 })
+      and now.written_off == was.written_off + (if how == :written_off { moved } else { 0 })
+  }
+}
+
 pub fn Ledger.settle(edit self, party: Party, how: Settlement, amount: Money) fails NotOwed {
   spec before = (old self).balance(party)
 
   claim fails == (amount > before.outstanding)
   claim if fails { self == old self }
   claim @overpaid == old @overpaid
-  claim every other: Party {
-    other == party or @balance(other) == (old self).balance(other)
-  }
-
-  claim if succeeds {
-    @balance(party).outstanding == before.outstanding - amount
-      and @balance(party).recovered == before.recovered + if how == :recovered { amount } else { 0 }
-  }
+  claim if succeeds { @is_settlement_of(old self, party, how, amount) }
 
   edit balance = match party {
     :employee => @employee

@@ -24,9 +24,16 @@ pub type Recovery {
   pub readonly history: List<Installment> = [],  // the pay days that were recorded, in order
   pub readonly leaving: Leaving? = none,
 }
-  // No event changes the overpayment or the limits.
+  // No event changes the overpayment, the limits or the day of the claim.
   claim every method {
-    @ledger.overpaid == old @ledger.overpaid and @policy == old @policy
+    @ledger.overpaid == old @ledger.overpaid
+      and @policy == old @policy
+      and @claimed_on == old @claimed_on
+  }
+
+  // No pay day is recorded twice, or before the claim.
+  claim every at, done in @history {
+    @claimed_on <= done.on and every earlier in 0..at { @history[earlier].on < done.on }
   }
 
 pub data Schedule {
@@ -55,9 +62,32 @@ pub PayError is Shown {
   }
 }
 
+// Whether pay of this date is still to come: it isn't before the claim or a recorded pay day, and
+// isn't after a leaver's final pay, or after the last day of one who has none.
+pub spec fn Recovery.is_still_paid_on(self, on: Date) -> Bool {
+  if on < @claimed_on or any done in @history { on <= done.on } { return false }
+  leaving = @leaving else return true
+  final_pay = leaving.final_pay else return on <= leaving.last_day
+  on <= final_pay.on
+}
+
+// The employer's limits, with the final percentage on the day of a leaver's final pay alone.
+pub spec fn Recovery.limits_for(self, on: Date) -> Limits {
+  if @leaving is some(leaving)
+      and leaving.final_pay is some(pay)
+      and pay.on == on
+      and @policy.final_percent is some(percent) {
+    return Limits { ..@policy.limits, percent }
+  }
+
+  @policy.limits
+}
+
 pub fn Recovery.new(assessed: Assessment, policy: Policy) -> Recovery {
   claim result.owed() == assessed.employee.claimable
   claim result.ledger.overpaid == assessed.overpaid and result.policy == policy
+  claim result.ledger == Ledger.new(assessed) and result.claimed_on == assessed.claimed_on
+  claim result.history.size == 0 and result.leaving is none
 
   Recovery { claimed_on: assessed.claimed_on, policy, ledger: Ledger.new(assessed) }
 }
@@ -118,7 +148,13 @@ pub fn Recovery.schedule(self, forecast: [Pay]) -> Schedule fails PayError | mon
 
 // Records that the employee is leaving. A later call replaces this one.
 pub fn Recovery.leave(edit self, take leaving: Leaving) fails PayError {
-  claim @ledger == old @ledger
+  spec notice = old leaving
+
+  claim @ledger == old @ledger and @history == old @history
+  claim @leaving == if succeeds { notice } else { old @leaving }
+  claim fails
+    == (notice.final_pay is some(pay)
+      and (pay.on < @claimed_on or any done in @history { pay.on <= done.on }))
 
   if leaving.final_pay is some(pay) and @lateness(pay.on) is some(reason) { fail reason }
   @leaving = leaving
@@ -131,10 +167,22 @@ pub fn Recovery.record_pay(edit self, pay: Pay, amount: Money)
   claim if fails { self == old self }
   claim if succeeds { @owed() == (old self).owed() - amount }
   claim if succeeds {
-    @history.last() is some(last)
-      and last.recovery == amount
-      and last.is_fair(pay, @limits_on(pay.on))
+    @ledger.is_settlement_of(old @ledger, :employee, :recovered, amount)
   }
+
+  claim @leaving == old @leaving
+  claim if succeeds {
+    @history.last() is some(last)
+      and @history == old @history + [last]
+      and last.recovery == amount
+      and last.is_fair(pay, @limits_for(pay.on))
+  }
+
+  // It's accepted just when the pay is still to come, and the amount is both owed and allowed.
+  claim succeeds
+    == ((old self).is_still_paid_on(pay.on)
+      and pay.deducted() <= money.max_money
+      and amount <= min((old self).owed(), pay.most_recoverable(@limits_for(pay.on))))
 
   if @lateness(pay.on) is some(reason) { fail reason }
   if @leaving is some(leaving) and pay.on > (leaving.final_pay?.on else leaving.last_day) {
@@ -150,6 +198,11 @@ pub fn Recovery.record_pay(edit self, pay: Pay, amount: Money)
 // Records money that came back outside payroll, or that the employer gave up.
 pub fn Recovery.settle(edit self, party: Party, how: Settlement, amount: Money)
     fails ledger.NotOwed {
+  claim fails == (amount > (old @ledger).balance(party).outstanding)
+  claim if fails { self == old self }
+  claim if succeeds { @ledger.is_settlement_of(old @ledger, party, how, amount) }
+  claim @history == old @history and @leaving == old @leaving
+
   @ledger.settle(party, how, amount)
 }
 

@@ -106,3 +106,24 @@ test "putting off the last day brings the forecast back" {
   recovery.leave(Leaving { last_day: day("2027-06-30"), final_pay: none })
   expect recovery.schedule(forecast()) == sample_recovery().schedule(forecast())
 }
+
+test "a leaver with no final pay is recovered from up to the last day, and no later" {
+  var recovery = leaver("2027-01-31", none)
+  expect recovery.record_pay(pay("2027-02-01"), each(0, 1)) fails PayError.after_leaving(_)
+  expect recovery == leaver("2027-01-31", none)
+  recovery.record_pay(pay("2027-01-31"), 200)
+  expect recovery.owed() == 256
+}
+
+test "a final pay that comes before the last day is still the last" {
+  var recovery = leaver("2027-03-31", pay("2027-02-15"))
+  expect recovery.record_pay(pay("2027-02-16"), 1) fails PayError.after_leaving(_)
+}
+
+test "pay between the last day and the final pay isn't planned, but can be recorded" {
+  var recovery = leaver("2027-01-15", pay("2027-02-15"))
+  expect recovery.schedule(forecast()).summary() == ["2027-02-15 456.00"]
+  expect recovery.record_pay(pay("2027-01-31"), 201) fails PayError.too_much(_, 201, 200)
+  recovery.record_pay(pay("2027-01-31"), 200)
+  expect recovery.schedule(forecast()).summary() == ["2027-02-15 256.00"]
+}
