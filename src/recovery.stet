@@ -83,6 +83,14 @@ pub spec fn Recovery.limits_for(self, on: Date) -> Limits {
   @policy.limits
 }
 
+// Whether this is the leaver's final pay, or a forecast day that leaving hasn't canceled.
+pub spec fn Recovery.expects(self, pay: Pay, forecast: [Pay]) -> Bool {
+  if not @is_still_paid_on(pay.on) { return false }
+  leaving = @leaving else return forecast.has(pay)
+  if leaving.final_pay is some(last) and last.on == pay.on { return pay == last }
+  pay.on <= leaving.last_day and forecast.has(pay)
+}
+
 pub fn Recovery.new(assessed: Assessment, policy: Policy) -> Recovery {
   claim result.owed() == assessed.employee.claimable
   claim result.ledger.overpaid == assessed.overpaid and result.policy == policy
@@ -106,9 +114,31 @@ pub fn Recovery.schedule(self, forecast: [Pay]) -> Schedule fails PayError | mon
   // Each installment is fair to a pay that the employee will really get.
   claim if succeeds {
     every installment in result.installments {
-      (any pay in forecast {
-        installment.is_fair(pay, @policy.limits) and @is_usual_pay_day(pay.on)
-      }) or (@final_pay() is some(pay) and installment.is_fair(pay, @final_limits()))
+      any pay: Pay {
+        @expects(pay, forecast) and installment.is_fair(pay, @limits_for(pay.on))
+      }
+    }
+  }
+
+  // Each such pay gives all that the limits allow, unless the debt is cleared by then.
+  claim if succeeds {
+    every pay: Pay {
+      if @expects(pay, forecast) {
+        takes_most(result.installments, pay, @limits_for(pay.on))
+          or (result.remainder == 0
+            and every planned in result.installments { planned.on <= pay.on })
+      }
+    }
+  }
+
+  // Only a leaver's remainder is invoiced, or written off if it's small.
+  claim if succeeds {
+    is_small = result.remainder <= @policy.write_off_up_to
+    match result.next_step {
+      :nothing => result.remainder == 0
+      :await_more_pay => result.remainder > 0 and @leaving is none
+      :write_off => result.remainder > 0 and @leaving is not none and is_small
+      :invoice => @leaving is not none and not is_small
     }
   }
 
@@ -128,6 +158,20 @@ pub fn Recovery.schedule(self, forecast: [Pay]) -> Schedule fails PayError | mon
     invariant installments.last() is none
       or (at > 0 and installments[installments.size - 1].on <= forecast[at - 1].on)
     invariant every planned in installments { @is_usual_pay_day(planned.on) }
+    invariant every planned in installments {
+      any done in forecast {
+        @expects(done, forecast) and planned.is_fair(done, @limits_for(done.on))
+      }
+    }
+
+    invariant every i in 0..at { forecast[i].on <= forecast[at - 1].on }
+    invariant every planned in installments { at > 0 and planned.on <= forecast[at - 1].on }
+    invariant every i in 0..at {
+      if @is_usual_pay_day(forecast[i].on) and @is_still_paid_on(forecast[i].on) {
+        takes_most(installments, forecast[i], @policy.limits)
+          or (remainder == 0 and every planned in installments { planned.on <= forecast[i].on })
+      }
+    }
 
     if at > 0 and pay.on <= forecast[at - 1].on { fail PayError.out_of_order(pay.on) }
     if remainder > 0 and @is_usual_pay_day(pay.on) and @lateness(pay.on) is none {
@@ -144,6 +188,12 @@ pub fn Recovery.schedule(self, forecast: [Pay]) -> Schedule fails PayError | mon
   }
 
   Schedule { installments, remainder, next_step: @next_step(remainder) }
+}
+
+spec fn takes_most(installments: [Installment], pay: Pay, limits: Limits) -> Bool {
+  any planned in installments {
+    planned.on == pay.on and planned.recovery == pay.most_recoverable(limits)
+  }
 }
 
 // Records that the employee is leaving. A later call replaces this one.
