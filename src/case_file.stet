@@ -6,6 +6,7 @@ import time { Date }
 import ./assessment { Assessment }
 import ./deductions { Deduction, Limits, Pay }
 import ./findings { Party }
+import ./ledger { Ledger }
 import ./money { Money, Percent }
 import ./recovery { Leaving, PayError, Policy, Recovery, Schedule }
 import ./slips { Slip }
@@ -77,10 +78,34 @@ pub fn Case.parse(source: [u8]) -> Case fails json.Error { json.decode_strict<Ca
 
 pub fn Case.work_out(self) -> Outcome
     fails CaseError | PayError | assessment.AssessmentError | money.TooLarge | slips.SlipError {
+  // The assessment is of the case's own slips and tables.
+  claim if succeeds {
+    result.assessment == assessment.assess(@slips, @tables, @claimed_on)
+  }
+
+  claim if succeeds {
+    result.recovery.ledger.overpaid == result.assessment.overpaid
+  }
+
+  // Each receipt, write-off and deduction is booked once, as what it is, to the party that it
+  // names.
+  claim if succeeds {
+    is_booked(result.recovery.ledger, result.assessment, @events)
+  }
+
+  // What's planned and what remains come to just what the employee still owes.
+  claim if succeeds {
+    result.schedule.installments.sum(planned => planned.recovery) + result.schedule.remainder
+      == result.recovery.ledger.employee.outstanding
+  }
+
   assessed = assessment.assess(@slips, @tables, @claimed_on)
   permitted = @permitted_deductions
   var progress = Recovery.new(assessed, permitted.policy())
   for index, event in @events {
+    invariant progress.ledger.overpaid == assessed.overpaid
+    invariant is_booked(progress.ledger, assessed, @events[..index])
+
     apply(edit progress, event, permitted) catch e {
       fail CaseError.refused_event(index + 1, "{e}")
     }
@@ -88,6 +113,30 @@ pub fn Case.work_out(self) -> Outcome
 
   schedule = progress.schedule(forecast(@future_pay, permitted))
   Outcome { assessment: assessed, recovery: progress, schedule }
+}
+
+spec fn Event.recovered_from(self, party: Party) -> Int {
+  match self {
+    :pay(paid) if party == :employee => paid.recovered.units
+    :received(settled) if settled.party == party => settled.amount.units
+    else => 0
+  }
+}
+
+spec fn Event.written_off_for(self, party: Party) -> Int {
+  if self is :written_off(settled) and settled.party == party { settled.amount.units } else { 0 }
+}
+
+spec fn is_booked(books: Ledger, assessed: Assessment, events: [Event]) -> Bool {
+  every party: Party {
+    account = assessed.account(party)
+    balance = books.balance(party)
+    recovered = events.sum(event => event.recovered_from(party))
+    written_off = events.sum(event => event.written_off_for(party))
+    balance.recovered.units == account.offset.units + recovered
+      and balance.written_off.units == (account.too_old + account.closed).units + written_off
+      and balance.outstanding.units == account.claimable.units - recovered - written_off
+  }
 }
 
 fn apply(edit progress: Recovery, event: Event, permitted: DeductionTable) {

@@ -27,6 +27,17 @@ test "a write-off is an event" {
   expect outcome.schedule.next_step == :nothing
 }
 
+test "a write-off is booked to the party that it names" {
+  var case = sample_case()
+  before = case.work_out()
+  case.events.push(:written_off(Settled { party: :pension_fund, amount: 55 }))
+  outcome = case.work_out()
+  expect outcome.recovery.ledger.pension_fund
+    == Balance { recovered: 5, written_off: 80 + 55, outstanding: 0 }
+  expect outcome.recovery.ledger.employee == before.recovery.ledger.employee
+  expect outcome.schedule == before.schedule
+}
+
 fn pay_days(interval: Interval) -> List<Text> {
   run = PayRun { on: day("2027-01-31"), net: 1, interval, times: 3 }
   forecast([run], sample_case().permitted_deductions).map(pay => "{pay.on}")
