@@ -1,10 +1,12 @@
 // One employee's whole case, as JSON, and how it's put through the rest of the library.
 pub module
 
+part case_rules, case_proofs
+
 import json { Json }
 import time { Date }
 import ./assessment { Assessment }
-import ./deductions { Deduction, Limits, Pay }
+import ./deductions { Deduction, Installment, Limits, Pay }
 import ./findings { Party }
 import ./ledger { Ledger }
 import ./money { Money, Percent }
@@ -99,44 +101,41 @@ pub fn Case.work_out(self) -> Outcome
       == result.recovery.ledger.employee.outstanding
   }
 
+  // The recovery runs on the table's own limits, to the cent and to the rank.
+  claim if succeeds { @permitted_deductions.gives(result.recovery.policy) }
+
+  // Each planned deduction is one that the table permits, from pay that the case says is to come.
+  claim if succeeds {
+    every planned in result.schedule.installments { @allows(planned) }
+  }
+
+  // The recorded deductions are those of the pay events, and the table permits each of them.
+  claim if succeeds {
+    records(result.recovery.history, @events, @permitted_deductions)
+  }
+
   assessed = assessment.assess(@slips, @tables, @claimed_on)
   permitted = @permitted_deductions
   var progress = Recovery.new(assessed, permitted.policy())
   for index, event in @events {
     invariant progress.ledger.overpaid == assessed.overpaid
     invariant is_booked(progress.ledger, assessed, @events[..index])
+    invariant progress.policy == permitted.policy() and progress.claimed_on == @claimed_on
+    invariant is_read_from(progress.leaving, last_notice(@events[..index]), permitted)
+    invariant records(progress.history, @events[..index], permitted)
 
     apply(edit progress, event, permitted) catch e {
       fail CaseError.refused_event(index + 1, "{e}")
     }
   }
 
-  schedule = progress.schedule(forecast(@future_pay, permitted))
+  days = forecast(@future_pay, permitted)
+  schedule = progress.schedule(days)
+  prove every planned in schedule.installments { @allows(planned) } by {
+    expected_pay_is_allowed(self, progress, days, planned)
+  }
+
   Outcome { assessment: assessed, recovery: progress, schedule }
-}
-
-spec fn Event.recovered_from(self, party: Party) -> Int {
-  match self {
-    :pay(paid) if party == :employee => paid.recovered.units
-    :received(settled) if settled.party == party => settled.amount.units
-    else => 0
-  }
-}
-
-spec fn Event.written_off_for(self, party: Party) -> Int {
-  if self is :written_off(settled) and settled.party == party { settled.amount.units } else { 0 }
-}
-
-spec fn is_booked(books: Ledger, assessed: Assessment, events: [Event]) -> Bool {
-  every party: Party {
-    account = assessed.account(party)
-    balance = books.balance(party)
-    recovered = events.sum(event => event.recovered_from(party))
-    written_off = events.sum(event => event.written_off_for(party))
-    balance.recovered.units == account.offset.units + recovered
-      and balance.written_off.units == (account.too_old + account.closed).units + written_off
-      and balance.outstanding.units == account.claimable.units - recovered - written_off
-  }
 }
 
 fn apply(edit progress: Recovery, event: Event, permitted: DeductionTable) {
@@ -153,6 +152,12 @@ fn apply(edit progress: Recovery, event: Event, permitted: DeductionTable) {
 }
 
 fn forecast(runs: [PayRun], permitted: DeductionTable) -> List<Pay> {
+  claim if succeeds {
+    every pay in result {
+      any run in runs { run.pays(pay, permitted) }
+    }
+  }
+
   var days = List<Pay>()
   for run in runs {
     // This is caught before the run is expanded, so that the calendar bounds the list's size.
@@ -168,6 +173,8 @@ fn forecast(runs: [PayRun], permitted: DeductionTable) -> List<Pay> {
 
 // Counting from the first day brings the 31st back after a shorter month.
 fn PayRun.pay_day(self, count: Int) -> Date? {
+  claim if result is some(on) { @is_pay_day(count, on) }
+
   match @interval {
     :week => @on.plus_days(7 * count)
     :two_weeks => @on.plus_days(14 * count)
@@ -185,6 +192,8 @@ fn DeductionTable.policy(self) -> Policy {
 }
 
 fn DeductionTable.ranked(self, on: Date, net: Money, amounts: Deductions) -> Pay {
+  claim if succeeds { result.on == on and @is_ranking(result, net, amounts) }
+
   var ranked = List<Deduction>()
   for kind, amount in amounts {
     priority = @priorities.get(kind) else fail CaseError.unranked(kind)

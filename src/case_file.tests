@@ -38,6 +38,19 @@ test "a write-off is booked to the party that it names" {
   expect outcome.schedule == before.schedule
 }
 
+test "the recovery loses a tie with a deduction in the table" {
+  var case = sample_case()
+  case.permitted_deductions.priorities["savings"] = case.permitted_deductions.recovery_priority
+  expect case.work_out() fails CaseError.refused_event(
+    1,
+    "at most 230.00 can be recovered from the pay of 2027-01-31, and not 248.00",
+  )
+
+  case.events = []
+  first = case.work_out().schedule.installments[0]
+  expect first.recovery == 230 and first.displaced == [] and first.take_home == 1800
+}
+
 fn pay_days(interval: Interval) -> List<Text> {
   run = PayRun { on: day("2027-01-31"), net: 1, interval, times: 3 }
   forecast([run], sample_case().permitted_deductions).map(pay => "{pay.on}")

@@ -1,0 +1,124 @@
+// What the claims of `Case.work_out` mean. These terms read the case as it was written, and call
+// none of the code that turns it into a policy, a forecast or a ledger.
+part of case_file
+
+spec fn Event.recovered_from(self, party: Party) -> Int {
+  match self {
+    :pay(paid) if party == :employee => paid.recovered.units
+    :received(settled) if settled.party == party => settled.amount.units
+    else => 0
+  }
+}
+
+spec fn Event.written_off_for(self, party: Party) -> Int {
+  if self is :written_off(settled) and settled.party == party { settled.amount.units } else { 0 }
+}
+
+spec fn is_booked(books: Ledger, assessed: Assessment, events: [Event]) -> Bool {
+  every party: Party {
+    account = assessed.account(party)
+    balance = books.balance(party)
+    recovered = events.sum(event => event.recovered_from(party))
+    written_off = events.sum(event => event.written_off_for(party))
+    balance.recovered.units == account.offset.units + recovered
+      and balance.written_off.units == (account.too_old + account.closed).units + written_off
+      and balance.outstanding.units == account.claimable.units - recovered - written_off
+  }
+}
+
+// A kind that the table doesn't rank counts as higher than the recovery.
+spec fn DeductionTable.is_below_recovery(self, kind: Text) -> Bool {
+  @priorities.get(kind) is some(rank) and rank > @recovery_priority
+}
+
+// The rules for one deduction, in the table's own terms.
+spec fn DeductionTable.permits(
+  self,
+  taken: Installment,
+  net: Money,
+  amounts: Deductions,
+  percent: Percent,
+) -> Bool {
+  others = amounts.entry_list()
+  all = others.sum(other => other.value)
+  senior = others.sum(other => if @is_below_recovery(other.key) { 0 } else { other.value })
+  taken.take_home == net - taken.recovery - all + taken.displaced.sum(part => part.amount)
+    and taken.recovery.units * 1_000_000 <= net.units * percent.units
+    and (taken.recovery == 0 or min(taken.take_home, net - senior - taken.recovery) >= @protected)
+    and every part in taken.displaced {
+      @is_below_recovery(part.kind)
+        and amounts.get(part.kind) is some(whole)
+        and part.amount <= whole
+    }
+}
+
+spec fn DeductionTable.percent_on(self, on: Date, notice: LeavingEvent?) -> Percent {
+  is_final = notice is some(leaving) and leaving.final_pay is some(pay) and pay.on == on
+  if is_final { @final_percent else @percent } else { @percent }
+}
+
+spec fn DeductionTable.gives(self, policy: Policy) -> Bool {
+  policy.limits.protected == @protected
+    and policy.limits.percent == @percent
+    and policy.limits.priority == @recovery_priority
+    and policy.final_percent == @final_percent
+    and policy.write_off_up_to == @write_off_up_to
+}
+
+spec fn last_notice(events: [Event]) -> LeavingEvent? {
+  event = events.last() else return none
+  if event is :leaving(notice) { notice } else { last_notice(events[..events.size - 1]) }
+}
+
+// A leaver's pay ends with the final pay, or on the last day if there's none.
+spec fn is_payable(on: Date, notice: LeavingEvent?) -> Bool {
+  leaving = notice else return true
+  if leaving.final_pay is some(pay) { on <= pay.on } else { on <= leaving.last_day }
+}
+
+spec fn Case.allows(self, planned: Installment) -> Bool {
+  table = @permitted_deductions
+  notice = last_notice(@events)
+  percent = table.percent_on(planned.on, notice)
+  if planned.on < @claimed_on or not is_payable(planned.on, notice) { return false }
+  if notice is some(leaving) {
+    if leaving.final_pay is some(pay) and pay.on == planned.on {
+      return table.permits(planned, pay.net, pay.deductions, percent)
+    }
+
+    if planned.on > leaving.last_day { return false }
+  }
+
+  any run in @future_pay {
+    run.includes(planned.on) and table.permits(planned, run.net, run.deductions, percent)
+  }
+}
+
+spec fn PayRun.includes(self, on: Date) -> Bool {
+  any count in 0..@times { @is_pay_day(count, on) }
+}
+
+spec fn PayRun.is_pay_day(self, count: Int, on: Date) -> Bool {
+  days = on.day_number() - @on.day_number()
+  match @interval {
+    :week => days == 7 * count
+    :two_weeks => days == 14 * count
+    :four_weeks => days == 28 * count
+    :month =>
+      on.year * 12 + on.month == @on.year * 12 + @on.month + count and on == on.with_day(@on.day)
+  }
+}
+
+// Whether `history` has one installment for each pay event, in order, under the notice of the time.
+spec fn records(history: [Installment], events: [Event], permitted: DeductionTable) -> Bool {
+  event = events.last() else return history.size == 0
+  earlier = events[..events.size - 1]
+  :pay(paid) = event else return records(history, earlier, permitted)
+  done = history.last() else return false
+  notice = last_notice(earlier)
+  done.on == paid.on
+    and done.recovery == paid.recovered
+    and is_payable(paid.on, notice)
+    and permitted.permits(done, paid.net, paid.deductions, permitted.percent_on(paid.on, notice))
+    and records(history[..history.size - 1], earlier, permitted)
+}
