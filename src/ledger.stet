@@ -3,10 +3,12 @@ pub module
 
 import ./assessment { Account, Assessment }
 import ./findings { Party }
-import ./money { Money }
+import ./money { Amount, Money }
 
 // What was offset counts as recovered.
 pub data Balance { recovered: Money, written_off: Money, outstanding: Money }
+
+pub spec fn Balance.total(self) -> Amount { @recovered + @written_off + @outstanding }
 
 pub type Ledger {
   pub readonly overpaid: Money,
