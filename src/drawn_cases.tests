@@ -1,0 +1,244 @@
+// Compares whole cases, read from JSON, with a slow, plain model. The model counts in cents and in
+// weeks from the claim, and shares none of the library's code.
+import json
+import time { Date }
+import ./case_file {
+  Case, CaseError, DeductionTable, Deductions, Event, FinalPay, LeavingEvent, PayEvent, PayRun,
+  Settled,
+}
+import ./deductions { Installment }
+import ./findings { Party }
+import ./money { Amount, Money, Rate }
+import ./recovery { NextStep }
+import ./samples { day, sample_tables }
+import ./slips { Line, Slip }
+
+fn cents(count: Int) -> Money { Amount.units(count) }
+
+type Week = Int where -1 <= it <= 8
+
+fn date_of(week: Int) -> Date {
+  day("2027-01-08").plus_days(7 * week) else panic("it's in range")
+}
+
+type Small = Int where 0 <= it <= 40
+type Rank = Int where -1 <= it <= 2
+type WholePercent = Int where 0 <= it <= 100
+
+const kinds: List<Text> = ["support", "loan", "savings"]
+
+// `ranks` has one for each of the kinds.
+type Terms {
+  protected: Small,
+  percent: WholePercent,
+  final_percent: WholePercent?,
+  write_off_up_to: u8,
+  rank: Rank,
+  ranks: [Rank; 3],
+}
+
+fn Terms.as_table(self) -> DeductionTable {
+  var priorities = Map<Text, Int>()
+  for at, kind in kinds { priorities[kind] = @ranks[at] }
+  DeductionTable {
+    protected: cents(@protected),
+    percent: Rate(@percent),
+    final_percent: @final_percent.map(percent => Rate(percent)),
+    write_off_up_to: cents(@write_off_up_to),
+    recovery_priority: @rank,
+    priorities,
+  }
+}
+
+// `others` has the amount of each kind of deduction.
+type Wage { net: u8, others: [Small; 3] }
+
+fn Wage.deductions(self) -> Deductions {
+  var amounts = Map<Text, Money>()
+  for at, kind in kinds { amounts[kind] = cents(@others[at]) }
+  amounts
+}
+
+type Notice { last_week: Week, final_pay: (Week, Wage)? }
+
+type Step =
+  | pay(week: Week, wage: Wage, amount: Small)
+  | receive(party: Party, amount: Small)
+  | write_off(party: Party, amount: Small)
+  | leave(Notice)
+
+type Steps = List<Step> where it.size <= 12
+type Wages = List<Wage> where it.size <= 9
+
+fn Step.as_event(self) -> Event {
+  match self {
+    :pay(week, wage, amount) => :pay(PayEvent {
+      on: date_of(week),
+      net: cents(wage.net),
+      deductions: wage.deductions(),
+      recovered: cents(amount),
+    })
+    :receive(party, amount) => :received(Settled { party, amount: cents(amount) })
+    :write_off(party, amount) => :written_off(Settled { party, amount: cents(amount) })
+    :leave(notice) => :leaving(LeavingEvent {
+      last_day: date_of(notice.last_week),
+      final_pay: notice.final_pay.map(((week, wage)) => {
+        FinalPay { on: date_of(week), net: cents(wage.net), deductions: wage.deductions() }
+      }),
+    })
+  }
+}
+
+// `given_up` has what each kind of deduction lost.
+type Payday { on: Date, recovery: Int, take_home: Int, given_up: List<Int> }
+
+fn payday_of(installment: Installment) -> Payday {
+  Payday {
+    on: installment.on,
+    recovery: installment.recovery.units,
+    take_home: installment.take_home.units,
+    given_up: kinds.map(kind => {
+      installment.displaced.filter(part => part.kind == kind).sum(part => part.amount.units)
+    }),
+  }
+}
+
+// The lists of amounts are in the order of the parties. The one slip overpaid 2.00 gross.
+type Model {
+  terms: Terms,
+  owed: List<Int> = [152, 38, 10],
+  recovered: List<Int> = [0, 0, 0],
+  written_off: List<Int> = [0, 0, 0],
+  first_open_week: Int = 0,
+  notice: Notice? = none,
+  history: List<Payday> = [],
+}
+
+fn Model.final_pay(self) -> (Week, Wage)? { try (try @notice).final_pay }
+
+// Takes a cent at a time, until one more would break a rule. Then the lower deductions give up a
+// cent at a time, until the protected amount is left.
+fn Model.deduct(self, week: Int, wage: Wage, wanted: Int) -> Payday {
+  is_final = @final_pay() is some((final_week, _)) and final_week == week
+  percent = if is_final { @terms.final_percent else @terms.percent } else { @terms.percent }
+  var spare = Int(wage.net) - @terms.protected, recovery = 0
+  for at, amount in wage.others {
+    if @terms.ranks[at] <= @terms.rank { spare -= amount }
+  }
+
+  while recovery < wanted and recovery < spare and (recovery + 1) * 100 <= wage.net * percent {
+    recovery += 1
+  }
+
+  var take_home = Int(wage.net) - recovery - wage.others.sum(amount => Int(amount))
+  var given_up: List<Int> = [0, 0, 0]
+  while recovery > 0 and take_home < @terms.protected {
+    lowest = [0, 1, 2]
+        .filter(at => given_up[at] < wage.others[at])
+        .max_by(at => (@terms.ranks[at], at))
+      else panic("there was pay to spare")
+    given_up[lowest] += 1
+    take_home += 1
+  }
+
+  Payday { on: date_of(week), recovery, take_home, given_up }
+}
+
+// Returns false, and changes nothing, if the step has to be refused.
+fn Model.accepts(edit self, step: Step) -> Bool {
+  match step {
+    :pay(week, wage, amount) => {
+      last_week = @final_pay()?.0 else @notice?.last_week else week
+      payday = @deduct(week, wage, min(amount, @owed[0]))
+      if week < @first_open_week or week > last_week or payday.recovery < amount { return false }
+      @owed[0] -= amount
+      @recovered[0] += amount
+      @first_open_week = week + 1
+      @history.push(payday)
+    }
+    :receive(party, amount) | :write_off(party, amount) => {
+      at = Int(party)
+      if amount > @owed[at] { return false }
+      @owed[at] -= amount
+      if step is :receive(_, _) { @recovered[at] += amount } else { @written_off[at] += amount }
+    }
+    :leave(notice) => {
+      if notice.final_pay is some((week, _)) and week < @first_open_week { return false }
+      @notice = notice
+    }
+  }
+
+  true
+}
+
+// Walks the calendar. The forecast has a wage for each week, from the one before the claim.
+fn Model.plan(self, wages: [Wage]) -> List<Payday> {
+  var plan = List<Payday>(), left = @owed[0]
+  for week in @first_open_week..=8 {
+    if left == 0 { break }
+    if @final_pay() is some((final_week, wage)) and final_week <= week {
+      if final_week == week { plan.push(@deduct(week, wage, left)) }
+      break
+    }
+
+    if @notice is some(notice) and week > notice.last_week { continue }
+    payday = @deduct(week, wages.get(week + 1) else continue, left)
+    left -= payday.recovery
+    plan.push(payday)
+  }
+
+  plan
+}
+
+fn Model.next_step(self, remainder: Int) -> NextStep {
+  if remainder == 0 { return :nothing }
+  if @notice is none { return :await_more_pay }
+  if remainder > @terms.write_off_up_to { :invoice } else { :write_off }
+}
+
+// A step that has to be refused is tried and then left out, so that the later ones still count.
+fn played(terms: Terms, wages: [Wage], steps: [Step]) -> (Case, Model) {
+  var rules = sample_tables()
+  rules.tax_years[2].tax[0].above = 0
+  line = Line { name: "allowance", paid: 2, correct: 0 }
+  var case = Case {
+    claimed_on: date_of(0),
+    tables: rules,
+    permitted_deductions: terms.as_table(),
+    slips: [Slip { paid_on: day("2026-12-31"), lines: [line], tax: 0.38, pension: 0.10 }],
+  }
+
+  for at, wage in wages {
+    case.future_pay.push(PayRun {
+      on: date_of(at - 1),
+      net: cents(wage.net),
+      deductions: wage.deductions(),
+    })
+  }
+
+  var model = Model { terms }
+  for step in steps {
+    case.events.push(step.as_event())
+    if model.accepts(step) { continue }
+    expect case.work_out() fails CaseError.refused_event(number, _) and number == case.events.size
+    _ = case.events.pop()
+  }
+
+  (case, model)
+}
+
+test "a case matches a plain model, after any events" (terms: Terms, wages: Wages, steps: Steps) {
+  (case, model) = played(terms, wages, steps)
+  outcome = Case.parse(json.encode(case)).work_out()
+  balances = Party.all.map(party => outcome.recovery.ledger.balance(party))
+  expect balances.map(balance => balance.outstanding.units) == model.owed
+  expect balances.map(balance => balance.recovered.units) == model.recovered
+  expect balances.map(balance => balance.written_off.units) == model.written_off
+  expect outcome.recovery.history.map(payday_of) == model.history
+
+  plan = model.plan(wages)
+  remainder = model.owed[0] - plan.sum(payday => payday.recovery)
+  expect outcome.schedule.installments.map(payday_of) == plan
+  expect outcome.schedule.remainder.units == remainder
+  expect outcome.schedule.next_step == model.next_step(remainder)
+}
