@@ -12,6 +12,7 @@ import ./money { Amount, Money, Rate }
 import ./recovery { NextStep }
 import ./samples { day, sample_tables }
 import ./slips { Line, Slip }
+import ./statement
 
 fn cents(count: Int) -> Money { Amount.units(count) }
 
@@ -241,4 +242,44 @@ test "a case matches a plain model, after any events" (terms: Terms, wages: Wage
   expect outcome.schedule.installments.map(payday_of) == plan
   expect outcome.schedule.remainder.units == remainder
   expect outcome.schedule.next_step == model.next_step(remainder)
+}
+
+// The words after `label`, on each line of the statement that starts with it.
+fn rows_of(text: Str, label: Str) -> List<List<Text>> {
+  text.lines().filter_map(line => line.strip_prefix(label)).map(rest => words_of(rest))
+}
+
+fn words_of(text: Str) -> List<Text> { text.words().map(word => "{word}") }
+
+fn with_total(amounts: [Int]) -> List<Text> {
+  ([amounts.sum()] + amounts).map(amount => "{cents(amount)}")
+}
+
+fn expect_paydays(text: Str, paydays: [Payday]) {
+  lines = text.lines().filter(line => line.starts_with("2027-"))
+  expect lines.size == paydays.size
+  for at, payday in paydays {
+    (figures, displaced) = lines[at].cut_text("displaces ")
+    expect words_of(figures).join(" ")
+      == "{payday.on} {cents(payday.recovery)} {Amount.units(payday.take_home)}"
+    for kind, amount in payday.given_up {
+      expect (displaced else "").contains("{cents(amount)} of {kinds[kind]}") == (amount > 0)
+    }
+  }
+}
+
+test "a statement shows the model's balances and deductions" (
+  terms: Terms,
+  wages: Wages,
+  steps: Steps,
+) {
+  (case, model) = played(terms, wages, steps)
+  text = statement.write(case.work_out())
+  expect rows_of(text, "Recovered, with the offset") == [with_total(model.recovered)]
+  expect rows_of(text, "Written off") == [with_total(model.written_off)]
+  expect rows_of(text, "Outstanding") == [with_total(model.owed)]
+
+  (past, future) = text.cut_text("Planned for")
+  expect_paydays(past, model.history)
+  expect_paydays(future else "", model.plan(wages))
 }

@@ -50,6 +50,23 @@ test "a case that's refused exits with 1, and says why" with scenarios {
       `"recovered": 249`,
       "event 1: at most 248.00 can be recovered from the pay of 2027-01-31, and not 249.00",
     ),
+    (
+      `"type": "pay", "on": "2027-01-31"`,
+      `"type": "pay", "on": "2027-01-07"`,
+      "event 1: the pay of 2027-01-07 is earlier than the claim",
+    ),
+    (
+      `"on": "2027-04-30"`,
+      `"on": "2027-01-31"`,
+      "event 3: the pay of 2027-01-31 isn't later than the one before it",
+    ),
+    (
+      `"events": [`,
+      `"events": [{"type": "leaving", "last_day": "2027-01-30"},`,
+      "event 2: the pay of 2027-01-31 is later than the leaver's last",
+    ),
+    (`"times": 12`, `"times": 100000`, "the pay that starts on 2027-01-31 runs past the year 9999"),
+    (`"paid": 200`, `"paid": 1000000000000`, "the amounts add up to more than 1,000,000,000,000"),
     (`"savings": 3`, `"gym": 3`, `event 1: the deduction "savings" has no priority in the table`),
     (`"percent": 10,`, `"percent": 101,`, `"permitted_deductions.percent": must be 0 to 100`),
   )
