@@ -94,10 +94,15 @@ pub fn assess(all_slips: [Slip], rules: Tables, claimed_on: Date) -> Assessment
     }
   }
 
-  // No slip is counted twice, or before it was paid.
-  claim if succeeds {
-    has_usable_dates(all_slips, claimed_on) and result.claimed_on == claimed_on
-  }
+  claim if succeeds { result.claimed_on == claimed_on }
+
+  // No slip is counted twice, before it was paid, or on a guess. Nothing else is refused, unless
+  // it's too large.
+  claim succeeds
+    == (has_usable_dates(all_slips, claimed_on)
+      and (every slip in all_slips { slip.is_correct() or findings.can_be_examined(slip, rules) })
+      and all_slips.sum(slip => slip.overpaid()) <= money.max_money.units
+      and all_slips.sum(slip => slip.underpaid()) <= money.max_money.units)
 
   check_dates(all_slips, claimed_on)
   var found = List<Finding>(), overpaid: Money = 0, underpaid: Money = 0

@@ -72,8 +72,15 @@ pub spec fn most_repayable(slip: Slip, rules: Tables, claimed_on: Date) -> Int {
     - (if is_refundable { slip.over(year).pension } else { 0 })
 }
 
+pub spec fn can_be_examined(slip: Slip, rules: Tables) -> Bool {
+  rules.year_of(slip.paid_on) is some(year)
+    and slip.is_explained(year, rules.tolerance)
+    and not slip.is_too_large()
+}
+
 pub fn examine(slip: Slip, rules: Tables, claimed_on: Date) -> Finding
     fails SlipError | money.TooLarge {
+  claim succeeds == can_be_examined(slip, rules)
   claim if succeeds { result.mistake.over.gross().units == slip.overpaid() }
   claim if succeeds { result.mistake.under.gross().units == slip.underpaid() }
   claim if succeeds and not tables.is_within(rules.claim_months, slip.paid_on, claimed_on) {

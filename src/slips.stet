@@ -108,8 +108,12 @@ pub spec fn Slip.is_explained(self, year: TaxYear, tolerance: Money) -> Bool {
     and (@pension.units - expected.pension).abs() <= tolerance.units
 }
 
+pub spec fn Slip.is_too_large(self) -> Bool {
+  max(gross_of(@lines, :paid), gross_of(@lines, :correct)) > money.max_money.units
+}
+
 pub fn Slip.is_correct(self) -> Bool {
-  claim if result { @overpaid() == 0 and @underpaid() == 0 }
+  claim result == (@overpaid() == 0 and @underpaid() == 0)
   claim every year: TaxYear {
     if result { @by_tables(:correct, year) == @by_tables(:undisputed, year) }
   }
@@ -128,9 +132,7 @@ pub fn Slip.rework(self, year: TaxYear, tolerance: Money) -> Mistake
     result.over.cents() == @over(year) and result.under.cents() == @under(year)
   }
 
-  claim succeeds
-    == (@is_explained(year, tolerance)
-      and max(gross_of(@lines, :paid), gross_of(@lines, :correct)) <= money.max_money.units)
+  claim succeeds == (@is_explained(year, tolerance) and not @is_too_large())
 
   // On a slip that agrees with the tables, the mistakes come to just what the employee really got,
   // less what they should have. The same goes for the tax office and the fund.
