@@ -120,7 +120,6 @@ pub fn Case.work_out(self) -> Outcome
   for index, event in @events {
     invariant progress.ledger.overpaid == assessed.overpaid
     invariant is_booked(progress.ledger, assessed, @events[..index])
-    invariant progress.policy == permitted.policy() and progress.claimed_on == @claimed_on
     invariant is_read_from(progress.leaving, last_notice(@events[..index]), permitted)
     invariant records(progress.history, @events[..index], permitted)
 

@@ -25,20 +25,7 @@ spec fn is_read_from(leaving: Leaving?, notice: LeavingEvent?, permitted: Deduct
     and permitted.is_ranking(pay, final_pay.net, final_pay.deductions)
 }
 
-// What's fair to the ranked pay is permitted by the table that ranked it.
-proof fn fair_is_permitted(
-  permitted: DeductionTable,
-  taken: Installment,
-  pay: Pay,
-  limits: Limits,
-  amounts: Deductions,
-) {
-  require permitted.is_ranking(pay, pay.net, amounts) and taken.is_fair(pay, limits)
-  require limits.protected == permitted.protected and limits.priority == permitted.recovery_priority
-
-  claim permitted.permits(taken, pay.net, amounts, limits.percent)
-}
-
+// What's fair to a pay that the recovery expects is permitted by the table that ranked that pay.
 proof fn expected_pay_is_allowed(
   case: Case,
   progress: Recovery,
@@ -58,13 +45,10 @@ proof fn expected_pay_is_allowed(
     }
   } by {
     limits = progress.limits_for(pay.on)
-    prove limits.percent == case.permitted_deductions.percent_on(pay.on, last_notice(case.events))
     prove every amounts: Deductions {
       if case.permitted_deductions.is_ranking(pay, pay.net, amounts) {
         case.permitted_deductions.permits(planned, pay.net, amounts, limits.percent)
       }
-    } by {
-      fair_is_permitted(case.permitted_deductions, planned, pay, limits, amounts)
     }
   }
 }

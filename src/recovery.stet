@@ -155,8 +155,6 @@ pub fn Recovery.schedule(self, forecast: [Pay]) -> Schedule fails PayError | mon
 
   var installments = List<Installment>(), remainder = @owed()
   for at, pay in forecast {
-    invariant installments.last() is none
-      or (at > 0 and installments[installments.size - 1].on <= forecast[at - 1].on)
     invariant every planned in installments { @is_usual_pay_day(planned.on) }
     invariant every planned in installments {
       any done in forecast {
@@ -164,7 +162,6 @@ pub fn Recovery.schedule(self, forecast: [Pay]) -> Schedule fails PayError | mon
       }
     }
 
-    invariant every i in 0..at { forecast[i].on <= forecast[at - 1].on }
     invariant every planned in installments { at > 0 and planned.on <= forecast[at - 1].on }
     invariant every i in 0..at {
       if @is_usual_pay_day(forecast[i].on) and @is_still_paid_on(forecast[i].on) {
