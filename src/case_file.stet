@@ -151,6 +151,7 @@ fn apply(edit progress: Recovery, event: Event, permitted: DeductionTable) {
 }
 
 fn forecast(runs: [PayRun], permitted: DeductionTable) -> List<Pay> {
+  claim if succeeds { result.size == runs.sum(run => run.times) }
   claim if succeeds {
     every pay in result {
       any run in runs { run.pays(pay, permitted) }

@@ -62,11 +62,22 @@ pub spec fn Installment.is_fair(self, pay: Pay, limits: Limits) -> Bool {
     }
 }
 
+// Whether no deduction gives anything up until all those that rank below it are used up.
+spec fn gives_way_in_order(displaced: [Deduction], others: [Deduction]) -> Bool {
+  every part in displaced {
+    every other in others {
+      if other.priority > part.priority and other.amount > 0 { displaced.has(other) }
+    }
+  }
+}
+
 // Recovers as much of `wanted` as the limits allow.
 pub fn deduct(pay: Pay, limits: Limits, wanted: Money) -> Installment fails money.TooLarge {
   claim fails == (pay.deducted() > money.max_money)
   claim if succeeds { result.is_fair(pay, limits) }
   claim if succeeds { result.recovery == min(wanted, pay.most_recoverable(limits)) }
+
+  claim if succeeds { gives_way_in_order(result.displaced, pay.deductions) }
 
   var senior: Money = 0, total: Money = 0
   for deduction in pay.deductions {
@@ -100,12 +111,15 @@ fn displace(take juniors: List<Deduction>, shortfall: Money) -> List<Deduction> 
   }
 
   claim if shortfall == 0 { result.size == 0 }
+  claim gives_way_in_order(result, old juniors)
 
   juniors.sort_by(junior => junior.priority)
   var displaced = List<Deduction>(), left = shortfall
   for at, junior in reverse juniors {
     invariant left == max(shortfall - juniors[at..].sum(done => done.amount), 0)
     invariant displaced.sum(part => part.amount) == shortfall - left
+    invariant gives_way_in_order(displaced, juniors)
+    invariant left == 0 or every done in juniors[at..] { done.amount == 0 or displaced.has(done) }
 
     amount = min(junior.amount, left)
     if amount > 0 { displaced.push(Deduction { ..junior, amount }) }

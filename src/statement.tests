@@ -21,6 +21,23 @@ test "arrears are listed for each party" {
     """)
 }
 
+test "arrears aren't shown as part of the overpayment" {
+  given = [
+    overpaid_slip("2024-12-31"),
+    overpaid_slip("2026-11-30"),
+    underpaid_slip("2026-12-31", 300),
+  ]
+  case = Case { ..case_with(given), tables: samples.sample_tables() }
+  expect write(case.work_out()).contains("""
+    Assessment                  Total  Employee  Tax office  Pension fund
+    Overpaid                   400.00    304.00       76.00         20.00
+    - offset by underpayments  200.00    152.00       38.00         10.00
+    - too old to claim         200.00    152.00       38.00         10.00
+    - closed to reversal         0.00      0.00        0.00          0.00
+    = claimed                    0.00      0.00        0.00          0.00
+    """)
+}
+
 test "the last line says what becomes of the employee's debt" {
   var case = case_with([overpaid_slip("2026-12-31")])
   expect write(case.work_out()).ends_with("\nThese deductions clear what the employee owes.\n")
