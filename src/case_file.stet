@@ -109,6 +109,13 @@ pub fn Case.work_out(self) -> Outcome
     every planned in result.schedule.installments { @allows(planned) }
   }
 
+  // The plan is that of the recovery after all the events, so `schedule`'s claims hold of it too.
+  claim if succeeds {
+    result.schedule == result.recovery.schedule(forecast(@future_pay, @permitted_deductions))
+      and result.recovery.claimed_on == @claimed_on
+      and is_read_from(result.recovery.leaving, last_notice(@events), @permitted_deductions)
+  }
+
   // The recorded deductions are those of the pay events, and the table permits each of them.
   claim if succeeds {
     records(result.recovery.history, @events, @permitted_deductions)

@@ -122,3 +122,27 @@ spec fn records(history: [Installment], events: [Event], permitted: DeductionTab
     and permitted.permits(done, paid.net, paid.deductions, permitted.percent_on(paid.on, notice))
     and records(history[..history.size - 1], earlier, permitted)
 }
+
+// Whether `pay` is this net and these deductions, each with the rank that the table gives it.
+spec fn DeductionTable.is_ranking(self, pay: Pay, net: Money, amounts: Deductions) -> Bool {
+  pay.net == net and pay.deductions.size == amounts.size and every at, deduction in pay.deductions {
+    entry = amounts.entry_list()[at]
+    deduction.kind == entry.key
+      and deduction.amount == entry.value
+      and @priorities.get(entry.key) == deduction.priority
+  }
+}
+
+spec fn PayRun.pays(self, pay: Pay, permitted: DeductionTable) -> Bool {
+  @includes(pay.on) and permitted.is_ranking(pay, @net, @deductions)
+}
+
+spec fn is_read_from(leaving: Leaving?, notice: LeavingEvent?, permitted: DeductionTable) -> Bool {
+  given = notice else return leaving is none
+  kept = leaving else return false
+  if kept.last_day != given.last_day { return false }
+  final_pay = given.final_pay else return kept.final_pay is none
+  kept.final_pay is some(pay)
+    and pay.on == final_pay.on
+    and permitted.is_ranking(pay, final_pay.net, final_pay.deductions)
+}
