@@ -14,6 +14,8 @@ in more than one way, this is the reading that was taken.
    slip that the tables don't explain is refused, since its net would be a guess.
 4. **When does a payment become too old?** It's judged once, on the day of the claim. What was
    claimed in time stays owed, however long the schedule runs.
+5. **Can there be a second final pay?** Yes. If a later notice names another final pay after the first
+   was recorded, the final percentage applies to that one too. The protected amount holds on both.
 
 ## Rules that must always hold
 1. A recovery deduction never takes my pay below the protected amount.
@@ -44,7 +46,9 @@ in more than one way, this is the reading that was taken.
 - Recording a pay day drops the forecast up to that date. A recorded deduction that breaks the limits
   is refused.
 - A leaver's forecast stops at the last day, or just before the final pay if that's sooner. A later
-  notice replaces an earlier one.
+  notice replaces an earlier one, and no notice undoes pay that's already recorded.
+- Pay that falls after a leaver's last day but before the final pay isn't planned. If it's really paid,
+  it can be recorded, under the usual percentage.
 - A leaver's small remainder is only proposed as a write-off. It's outstanding until one is recorded.
 - No amount may be above 1,000,000,000,000. Nor may a slip's gross, a day's deductions, or the total
   overpaid or underpaid.

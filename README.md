@@ -62,24 +62,51 @@ Amounts have two decimal places, and percentages four. A name in *italics* may b
   | `leaving` | `last_day`, and *`final_pay`* with `on`, `net` and *`deductions`* |
 
 ## What's proved
-These hold for every input that the library accepts.
-- A deduction, planned or recorded, leaves at least the protected amount, keeps within the
-  percentage, and displaces only deductions of lower priority.
-- The overpayment is the sum of what each line was paid too much. Recovered (which includes the
-  offset), written-off and outstanding amounts add up to it exactly, after any events.
+These hold for every input that the library accepts, both for its calls and for a whole case, where
+they're stated in terms of the case's own tables, pay and events. They're about calls that return.
+
+**The claim**
+- The overpayment is the sum of what each line was paid too much. Its tax and pension follow from the
+  bands of the slip's year. On a slip that agrees with the bands, the net overpaid less the net
+  underpaid is just what the employee got beyond the correct net pay.
+- What each party is asked for or owed, and what's closed or too old, is just what the slips and the
+  tables' dates and bases give. That includes counting the months of a time limit.
+- The employee is never asked for pay that's too old, or for tax or pension that can be reversed.
 - Every cent of underpayment is offset or reported as arrears, and no party is claimed from while the
-  employer owes it arrears.
-- No more is claimed than was overpaid on the slips that are within the time limit. Counting that
-  limit's months is only tested.
-- The planned deductions and the remainder add up to what the employee owes. No date is planned twice,
-  or on or before a recorded one.
+  employer owes it arrears. A recent underpayment is never set against pay that's too old.
+- Slips are refused just when a date is repeated or after the claim, a wrong slip has no tax year or
+  is off the bands by more than the tolerance, or the amounts are too large.
+
+**The deductions**
+- A deduction, planned or recorded, keeps within the percentage. If it takes anything, it leaves at
+  least the protected amount. The final percentage applies only on the day of a leaver's final pay.
+- It displaces only deductions that rank strictly lower, from the lowest up, and no further than the
+  protected amount needs.
+- Nothing is planned or recorded before the claim, twice for one date, or after the final pay of a
+  known leaver, which for one who has none means after the last day.
+- Each pay that's still to come gives all that the limits allow, until the debt is cleared. The planned
+  deductions and the remainder add up to what the employee owes, and only a leaver's remainder is
+  invoiced or proposed as a write-off.
+
+**The books**
+- Recovered (which includes the offset), written-off and outstanding amounts add up to the overpayment
+  exactly, after any events. Each event is booked once, as what it is, to the party that it names.
+- `record_pay`, `settle` and `leave` accept every event that keeps the rules, and one that they refuse
+  changes nothing.
+- The JSON report reads back as the outcome's own figures, with each party's under its name, and its
+  balances add up to the overpayment.
 
 ## What's only tested
-- The tax and pension figures, and how the claim is shared among the three parties, against a model
-  that runs the payroll again with the correct pay.
-- That a schedule takes as much as is allowed, which pay days a leaver still has, and how much each
-  lower deduction gives up, against a model that takes a cent at a time.
-- Reading case files, which inputs are refused, and both kinds of output. A case with 100,000 slips and
-  400,000 pay days takes about a second.
+The proofs start from a case that has been read, and stop at the outcome and the text of its JSON.
+- Reading case files, the names in the JSON, the statement, the messages and the command itself.
+- That `schedule` accepts every valid forecast, and `work_out` every valid case.
+- That the report has one row for each wrong slip, in date order, and how the offset is divided among
+  the parties.
+- Which of two lower deductions gives way first in a tie, and that none is listed as displaced twice.
+- That nothing panics. Sums and ranges that the compiler can't prove are checked at run time.
+- Speed. A case with 100,000 slips and 400,000 pay days takes about a second.
+
+Slow, plain models check the assessment on drawn bands, dates and tolerances, and whole cases and their
+statements on drawn ranks, pay and events.
 
 [NOTES.md](NOTES.md) has the open questions and the smaller rules.
