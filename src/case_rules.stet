@@ -45,11 +45,30 @@ spec fn DeductionTable.permits(
   taken.take_home == net - taken.recovery - all + taken.displaced.sum(part => part.amount)
     and taken.recovery.units * 1_000_000 <= net.units * percent.units
     and (taken.recovery == 0 or min(taken.take_home, net - senior - taken.recovery) >= @protected)
+    and (taken.displaced.size == 0 or (taken.recovery > 0 and taken.take_home == @protected))
+    and @is_from_the_bottom(taken.displaced, amounts)
     and every part in taken.displaced {
       @is_below_recovery(part.kind)
         and amounts.get(part.kind) is some(whole)
         and part.amount <= whole
     }
+}
+
+// Whether each kind that ranks below a displaced one is displaced in full.
+spec fn DeductionTable.is_from_the_bottom(
+  self,
+  displaced: [Deduction],
+  amounts: Deductions,
+) -> Bool {
+  every part in displaced {
+    @priorities.get(part.kind) == part.priority and every other in amounts.entry_list() {
+      if @priorities.get(other.key) is some(priority)
+          and priority > part.priority
+          and other.value > 0 {
+        displaced.has(Deduction { kind: other.key, amount: other.value, priority })
+      }
+    }
+  }
 }
 
 spec fn DeductionTable.percent_on(self, on: Date, notice: LeavingEvent?) -> Percent {

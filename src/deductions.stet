@@ -52,6 +52,7 @@ pub spec fn Installment.is_fair(self, pay: Pay, limits: Limits) -> Bool {
     and (every part in @displaced {
       any whole in pay.deductions { part.is_part_of(whole) }
     })
+    and gives_way_in_order(@displaced, pay.deductions)
     and (@displaced.size == 0 or @take_home == limits.protected)
     and @recovery.units * 1_000_000 <= pay.net.units * limits.percent.units
     and if @recovery == 0 {
@@ -76,8 +77,6 @@ pub fn deduct(pay: Pay, limits: Limits, wanted: Money) -> Installment fails mone
   claim fails == (pay.deducted() > money.max_money)
   claim if succeeds { result.is_fair(pay, limits) }
   claim if succeeds { result.recovery == min(wanted, pay.most_recoverable(limits)) }
-
-  claim if succeeds { gives_way_in_order(result.displaced, pay.deductions) }
 
   var senior: Money = 0, total: Money = 0
   for deduction in pay.deductions {
