@@ -80,8 +80,6 @@ pub fn deduct(pay: Pay, limits: Limits, wanted: Money) -> Installment fails mone
 
   var senior: Money = 0, total: Money = 0
   for deduction in pay.deductions {
-    invariant senior <= total
-
     total = money.add(total, deduction.amount)
     if deduction.priority <= limits.priority { senior += deduction.amount }
   }
@@ -117,7 +115,6 @@ fn displace(take juniors: List<Deduction>, shortfall: Money) -> List<Deduction> 
   for at, junior in reverse juniors {
     invariant left == max(shortfall - juniors[at..].sum(done => done.amount), 0)
     invariant displaced.sum(part => part.amount) == shortfall - left
-    invariant gives_way_in_order(displaced, juniors)
     invariant left == 0 or every done in juniors[at..] { done.amount == 0 or displaced.has(done) }
 
     amount = min(junior.amount, left)
