@@ -15,8 +15,13 @@ employee leaves.
 2 for a wrong option or an unreadable file, and with 3 if its output is lost.
 
 ## The library
-[examples/one_slip.stet](examples/one_slip.stet) is a whole program to start from. The library reads
-no files and no clock.
+To use it in another Stet project, add this project's src folder, and not its top:
+
+    stet add PATH/src payroll/recovery
+
+[examples/one_slip.stet](examples/one_slip.stet) is a whole program to start from. In your project, its
+`import /src/recovery` becomes `import payroll/recovery`, and any other, such as `import /src/slips`,
+becomes `import payroll/recovery/slips`. The library reads no files and no clock.
 
 | Call | To |
 |-|-|
