@@ -111,6 +111,15 @@ pub fn Recovery.schedule(self, forecast: [Pay]) -> Schedule fails PayError | mon
     result.installments.sum(installment => installment.recovery) + result.remainder == @owed()
   }
 
+  // A forecast in date order is accepted, unless the deductions of a pay to come are too large.
+  spec is_in_order = every i in 1..forecast.size { forecast[i - 1].on < forecast[i].on }
+  spec is_in_range = every pay: Pay {
+    if @expects(pay, forecast) { pay.deducted() <= money.max_money }
+  }
+
+  claim if is_in_order and is_in_range { succeeds }
+  claim if succeeds { is_in_order }
+
   // Each installment is fair to a pay that the employee will really get.
   claim if succeeds {
     every installment in result.installments {
