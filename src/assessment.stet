@@ -94,6 +94,29 @@ pub fn assess(all_slips: [Slip], rules: Tables, claimed_on: Date) -> Assessment
     }
   }
 
+  // The findings are just those of the wrong slips, one for each, oldest first.
+  claim if succeeds {
+    result.findings.size == all_slips.count(slip => not slip.is_correct())
+  }
+
+  claim if succeeds {
+    every finding in result.findings {
+      any slip in all_slips { finding.is_about(slip, rules, claimed_on) }
+    }
+  }
+
+  claim if succeeds {
+    every slip in all_slips {
+      slip.is_correct() or any finding in result.findings { finding.paid_on == slip.paid_on }
+    }
+  }
+
+  claim if succeeds {
+    every i in 1..result.findings.size {
+      result.findings[i - 1].paid_on <= result.findings[i].paid_on
+    }
+  }
+
   claim if succeeds { result.claimed_on == claimed_on }
 
   // No slip is counted twice, before it was paid, or on a guess. Nothing else is refused, unless

@@ -59,6 +59,22 @@ pub spec fn surplus(slip: Slip, route: Route, rules: Tables, claimed_on: Date) -
     - routed(slip.under(year), route, slip.paid_on, year, rules, claimed_on)
 }
 
+// Whether this has the slip's date and mistakes, routed as the tables' dates say.
+pub spec fn Finding.is_about(self, slip: Slip, rules: Tables, claimed_on: Date) -> Bool {
+  year = rules.year_of(slip.paid_on) else return false
+  over = slip.over(year)
+  under = slip.under(year)
+  @paid_on == slip.paid_on
+    and @mistake.over.cents() == over
+    and @mistake.under.cents() == under
+    and every route: Route {
+      @routes.portion(@mistake.over, route).units
+          == routed(over, route, @paid_on, year, rules, claimed_on)
+        and @routes.portion(@mistake.under, route).units
+          == routed(under, route, @paid_on, year, rules, claimed_on)
+    }
+}
+
 // The most that a slip may add to the employee's debt, in cents: nothing if it's too old, and
 // otherwise what it overpaid, less what can be reversed and the net pay that it left out.
 pub spec fn most_repayable(slip: Slip, rules: Tables, claimed_on: Date) -> Int {
@@ -89,7 +105,7 @@ pub fn examine(slip: Slip, rules: Tables, claimed_on: Date) -> Finding
     }
   }
 
-  claim if succeeds { result.paid_on == slip.paid_on }
+  claim if succeeds { result.is_about(slip, rules, claimed_on) }
   claim if succeeds {
     every route: Route {
       result.surplus(route) == surplus(slip, route, rules, claimed_on)
