@@ -63,6 +63,13 @@ test "future pay repeats at its interval" {
   expect pay_days(:four_weeks) == ["2027-01-31", "2027-02-28", "2027-03-28"]
 }
 
+test "future pay may have a gap, such as a year of unpaid leave" {
+  var case = Case { ..sample_case(), events: [] }
+  case.future_pay = ["2027-01-31", "2028-02-29"].map(on => PayRun { on: day(on), net: 2480 })
+  expect case.work_out().schedule.installments.map(each => "{each.on} {each.recovery}")
+    == ["2027-01-31 248.00", "2028-02-29 248.00"]
+}
+
 test "future pay that overlaps, or never ends, is refused" {
   var case = sample_case()
   case.future_pay.push(PayRun { on: day("2027-12-31"), net: 1 })

@@ -15,3 +15,19 @@ test "each party is printed with its own account and balance" {
       + `"balance":{"recovered":5.00,"written_off":80.00,"outstanding":55.00}}`,
   ]
 }
+
+// The names come from the library's own fields, so renaming one would break the report's readers.
+test "a slip's row and a deduction keep their names" {
+  doc = json.parse(write(Case.parse(allowance_json).work_out()))
+  expect doc.at("claimed_on").text() == "2027-01-08"
+  expect doc.at("overpaid").json() == "2800.00" and doc.at("underpaid").json() == "100.00"
+  expect doc.at("findings").item(1).json()
+    == `{"paid_on":"2025-12-31","mistake":{"over":{"net":152.00,"tax":38.00,"pension":10.00},`
+      + `"under":{"net":0.00,"tax":0.00,"pension":0.00}},`
+      + `"routes":{"net":{"party":"employee","standing":"claimable"},`
+      + `"tax":{"party":"tax_office","standing":"closed"},`
+      + `"pension":{"party":"pension_fund","standing":"closed"}}}`
+  expect doc.at("schedule").at("installments").item(0).json()
+    == `{"on":"2027-02-28","recovery":248.00,`
+      + `"displaced":[{"kind":"savings","amount":18.00,"priority":3}],"take_home":1800.00}`
+}

@@ -1,6 +1,6 @@
 import ./case_file { Case }
-import ./samples { allowance_json, overpaid_slip, underpaid_slip }
-import ./slips { Slip }
+import ./samples { allowance_json, day, overpaid_slip, salary, underpaid_slip }
+import ./slips { Line, Slip }
 
 // The example before any event, with these slips in place of its own.
 fn case_with(take given: List<Slip>) -> Case {
@@ -56,4 +56,20 @@ test "tax that the employee is asked for is marked" {
   var case = case_with([overpaid_slip("2025-12-31")])
   case.tables.closed_tax_basis = :gross
   expect write(case.work_out()).contains("tax closed (gross basis), pension closed\n")
+}
+
+test "a row remarks on tax or pension only if it has some" {
+  car = Line { name: "car", paid: 200, correct: 0, treatment: :not_pensionable }
+  taxed = Slip { paid_on: day("2025-12-30"), lines: [salary(), car], tax: 410, pension: 150 }
+  small = Line { name: "bonus", paid: 200, correct: 0 }
+  untaxed = Slip { paid_on: day("2025-12-31"), lines: [small], tax: 0, pension: 10 }
+  expect write(case_with([taxed, untaxed]).work_out()).contains("""
+    2025-12-30 overpaid  200.00  160.00  40.00     0.00  tax closed
+    2025-12-31 overpaid  200.00  190.00   0.00    10.00  pension closed
+    """)
+}
+
+test "a cent of arrears is listed" {
+  expect write(case_with([underpaid_slip("2026-12-31", 0.01)]).work_out())
+    .ends_with("The employee owes nothing.\nThe employer owes the employee 0.01 in arrears.\n")
 }
