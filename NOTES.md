@@ -16,6 +16,23 @@ in more than one way, this is the reading that was taken.
    claimed in time stays owed, however long the schedule runs.
 5. **Can there be a second final pay?** Yes. If a later notice names another final pay after the first
    was recorded, the final percentage applies to that one too. The protected amount holds on both.
+6. **May an overpayment that's too old use up an old underpayment from another month?** It does. So
+   a later claim can ask for more: with 152 too old, 152 recent and 76 underpaid, the employee owes 76
+   while the underpayment is in time, and 152 a day later. The alternative is to cancel only within
+   one slip, and to take the rest off the claim.
+7. **May a recovery displace more than it takes?** It does, if lower deductions already take the pay
+   below the protected amount. With 2,480 net, 1,000 of savings and 1,800 protected, recovering 0.01
+   displaces 320.01. The alternatives are to displace only what's recovered, or to skip that day.
+8. **Is a leaver paid between the last day and the final pay?** The plan assumes not, since the final
+   pay may replace that pay. If it's really paid, too much is proposed for an invoice or a write-off
+   until it's recorded, which is allowed under the usual percentage.
+9. **What if the limits change, or payroll took too much?** One table judges every event, so raising
+   the protected amount can get an earlier, lawful deduction refused, and the case with it. Such a
+   deduction can only be booked as `received`. Nothing can be booked beyond what's owed, so there are
+   no refunds. The alternative is dated limits, and a report of each breach.
+10. **Can a tax year close before it ends?** Any `open_until` is accepted, which lets an employer say
+    that tax is never reversed. But a mistyped year then writes the tax off, or on a gross basis asks
+    the employee for it, and the statement says only "tax closed". It could be refused instead.
 
 ## Rules that must always hold
 1. A recovery deduction never takes my pay below the protected amount.
@@ -29,7 +46,8 @@ in more than one way, this is the reading that was taken.
 - An underpayment never expires. One that's past the time limit first cancels overpayments that are
   too, and then reduces the claim. A recent one is never set against an overpayment that's too old.
 - An underpayment is offset party by party: net against net, tax against tax, pension against
-  pension. What's left is reported as arrears, and paying those is up to payroll.
+  pension. What's left is reported as arrears, and paying those is up to payroll. On a gross
+  basis, an underpayment's closed tax or pension is credited to the employee.
 - The tax office's and the fund's amounts are net positions over all years. The slips' rows give the
   figures for each period's correction.
 - Tax and pension on pay that's too old aren't reversed, since the employee keeps that pay.
@@ -47,8 +65,8 @@ in more than one way, this is the reading that was taken.
   is refused.
 - A leaver's forecast stops at the last day, or just before the final pay if that's sooner. A later
   notice replaces an earlier one, and no notice undoes pay that's already recorded.
-- Pay that falls after a leaver's last day but before the final pay isn't planned. If it's really paid,
-  it can be recorded, under the usual percentage.
+- A notice is refused if its final pay is before the claim, or isn't after the last recorded pay. For
+  someone who has had their final pay, give the last day alone.
 - A leaver's small remainder is only proposed as a write-off. It's outstanding until one is recorded.
 - No amount may be above 1,000,000,000,000. Nor may a slip's gross, a day's deductions, or the total
   overpaid or underpaid.

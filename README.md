@@ -12,7 +12,7 @@ employee leaves.
 
 [That example](examples/allowance.json) is an ended allowance that was paid for fourteen months, and
 [this is its statement](examples/allowance.txt). The command exits with 1 if the case is refused, with
-2 for a wrong option or an unreadable file, and with 3 if its output is lost.
+2 for a wrong option or an unreadable file, and with 3 if the outcome can't be written.
 
 ## The library
 To use it in another Stet project, add this project's src folder, and not its top:
@@ -57,12 +57,14 @@ Amounts have two decimal places, and percentages four. A name in *italics* may b
   `not_pensionable` or `tax_free`.
 - *`future_pay`*, in date order: each has `on`, `net` (after tax and pension) and *`deductions`* by kind.
   It repeats *`times`* times, at an *`interval`* of `week`, `two_weeks`, `four_weeks` or `month` (the
-  default).
+  default). A monthly run keeps the day of `on`, so for pay at each month's end, start it on a 31st.
+  Days before the claim are skipped. For a leaver, forecast all pay up to the last day, since whatever
+  the forecast doesn't cover is invoiced or proposed as a write-off.
 - *`events`*, in the order that they happened. Add one and run the case again to revise the schedule.
 
   | `type` | Fields |
   |-|-|
-  | `pay` | `on`, `net`, *`deductions`*, `recovered`. If the pay went out early, give its forecast date, so that it takes that day's place |
+  | `pay` | `on`, `net`, *`deductions`*, `recovered`. The deductions are those that were due, before any gave way. If the pay went out on another day, give the date that it has in the forecast or the notice, so that it takes that day's place |
   | `received`, `written_off` | `party` (`employee`, `tax_office` or `pension_fund`), `amount` |
   | `leaving` | `last_day`, and *`final_pay`* with `on`, `net` and *`deductions`* |
 
@@ -76,7 +78,9 @@ they're stated in terms of the case's own tables, pay and events. They're about 
   underpaid is just what the employee got beyond the correct net pay.
 - What each party is asked for or owed, and what's closed or too old, is just what the slips and the
   tables' dates and bases give. That includes counting the months of a time limit.
+- The report has one row for each wrong slip, oldest first, with that slip's own figures.
 - The employee is never asked for pay that's too old, or for tax or pension that can be reversed.
+  But pay that's too old does use up underpayments that are past the time limit too.
 - Every cent of underpayment is offset or reported as arrears, and no party is claimed from while the
   employer owes it arrears. A recent underpayment is never set against pay that's too old.
 - Slips are refused just when a date is repeated or after the claim, a wrong slip has no tax year or
@@ -84,14 +88,18 @@ they're stated in terms of the case's own tables, pay and events. They're about 
 
 **The deductions**
 - A deduction, planned or recorded, keeps within the percentage. If it takes anything, it leaves at
-  least the protected amount. The final percentage applies only on the day of a leaver's final pay.
+  least the protected amount. The final percentage applies only on the day that a leaver's latest
+  notice names as the final pay, so a new notice can bring it back.
 - It displaces only deductions that rank strictly lower, from the lowest up, and no further than the
-  protected amount needs.
+  protected amount needs. For recorded pay, the displaced amounts and the take-home are what payroll
+  should have made them. The library isn't told whether it did.
 - Nothing is planned or recorded before the claim, twice for one date, or after the final pay of a
   known leaver, which for one who has none means after the last day.
-- Each pay that's still to come gives all that the limits allow, until the debt is cleared. The planned
-  deductions and the remainder add up to what the employee owes, and only a leaver's remainder is
-  invoiced or proposed as a write-off.
+- Each forecast pay that's still to come gives all that the limits allow, until the debt is cleared.
+  For a leaver, that means the forecast up to the last day, and the final pay.
+- The planned deductions and the remainder add up to what the employee owes, and only a leaver's
+  remainder is invoiced or proposed as a write-off.
+- `schedule` accepts every forecast that's in date order, unless a day's deductions are too large.
 
 **The books**
 - Recovered (which includes the offset), written-off and outstanding amounts add up to the overpayment
@@ -104,12 +112,12 @@ they're stated in terms of the case's own tables, pay and events. They're about 
 ## What's only tested
 The proofs start from a case that has been read, and stop at the outcome and the text of its JSON.
 - Reading case files, the names in the JSON, the statement, the messages and the command itself.
-- That `schedule` accepts every valid forecast, and `work_out` every valid case.
-- That the report has one row for each wrong slip, in date order, and how the offset is divided among
-  the parties.
+- That `work_out` accepts every valid case.
+- How the offset is divided among the parties.
 - Which of two lower deductions gives way first in a tie, and that none is listed as displaced twice.
 - That nothing panics. Sums and ranges that the compiler can't prove are checked at run time.
-- Speed. A case with 100,000 slips and 400,000 pay days takes about a second.
+- Speed. A case with 100,000 slips and 400,000 pay days takes about a second. Memory grows with the
+  number of forecast days times their deductions, even after the debt is cleared.
 
 Slow, plain models check the assessment on drawn bands, dates and tolerances, and whole cases and their
 statements on drawn ranks, pay and events.
