@@ -1,31 +1,10 @@
 # Notes
 
 ## Open questions
-The brief names no country, so the law comes in through the employer's tables. Where it can be read
-in more than one way, this is the reading that was taken.
-
-1. **What is "the same period" for an underpayment?** All the slips that are handed in, and not
-   only the slip with the overpayment. That reading asks less of the employee.
-2. **Who bears the tax of a closed year?** The employer writes it off, and the employee repays only
-   the net. The tables can choose the gross instead, for countries where the employee gets that tax
-   back in person. The same goes for contributions that the pension fund no longer refunds.
-3. **How is tax worked out?** For each pay period alone, in bands, on pay after the pension
-   contribution. Cumulative tax isn't modelled, and nor are the employer's own contributions. A wrong
-   slip that the tables don't explain is refused, since its net would be a guess.
-4. **When does a payment become too old?** It's judged once, on the day of the claim. What was
-   claimed in time stays owed, however long the schedule runs.
-5. **Can there be a second final pay?** Yes. If a later notice names another final pay after the first
-   was recorded, the final percentage applies to that one too. The protected amount holds on both.
 6. **May an overpayment that's too old use up an old underpayment from another month?** It does. So
    a later claim can ask for more: with 152 too old, 152 recent and 76 underpaid, the employee owes 76
    while the underpayment is in time, and 152 a day later. The alternative is to cancel only within
    one slip, and to take the rest off the claim.
-7. **May a recovery displace more than it takes?** It does, if lower deductions already take the pay
-   below the protected amount. With 2,480 net, 1,000 of savings and 1,800 protected, recovering 0.01
-   displaces 320.01. The alternatives are to displace only what's recovered, or to skip that day.
-8. **Is a leaver paid between the last day and the final pay?** The plan assumes not, since the final
-   pay may replace that pay. If it's really paid, too much is proposed for an invoice or a write-off
-   until it's recorded, which is allowed under the usual percentage.
 9. **What if the limits change, or payroll took too much?** One table judges every event, so raising
    the protected amount can get an earlier, lawful deduction refused, and the case with it. Such a
    deduction can only be booked as `received`. Nothing can be booked beyond what's owed, so there are
@@ -43,6 +22,10 @@ in more than one way, this is the reading that was taken.
 6. No more is taken from me than I owe, and nothing is taken from pay that I won't get once I leave.
 
 ## Other rules
+The brief names no country, so the law comes in through the employer's tables.
+
+- "The same period" for an underpayment is all the slips that are handed in, and not only the slip
+  with the overpayment.
 - An underpayment never expires. One that's past the time limit first cancels overpayments that are
   too, and then reduces the claim. A recent one is never set against an overpayment that's too old.
 - An underpayment is offset party by party: net against net, tax against tax, pension against
@@ -51,7 +34,15 @@ in more than one way, this is the reading that was taken.
 - The tax office's and the fund's amounts are net positions over all years. The slips' rows give the
   figures for each period's correction.
 - Tax and pension on pay that's too old aren't reversed, since the employee keeps that pay.
+- The employer writes off the tax of a closed year, and the employee repays only the net. The tables
+  can choose the gross instead, for countries where the employee gets that tax back in person. The
+  same goes for contributions that the pension fund no longer refunds.
+- Whether a payment is too old is judged once, on the day of the claim. What was claimed in time stays
+  owed, however long the schedule runs.
 - A time limit includes its last day. In a shorter month, that's the month's last day.
+- Tax is worked out for each pay period alone, in bands, on pay after the pension contribution.
+  Cumulative tax isn't modelled, and nor are the employer's own contributions. A wrong slip that the
+  tables don't explain is refused, since its net would be a guess.
 - Tax and pension are rounded to the nearest cent, with halves up. The percentage limit rounds down.
 - A slip that's within the tolerance is taken at what it really withheld, as far as the overpayment
   can account for that.
@@ -61,10 +52,17 @@ in more than one way, this is the reading that was taken.
   period: the first is taken from the first pay on or after the claim.
 - Lower deductions give way from the lowest up, and the last listed first, only as far as the protected
   amount needs. What they give up is reported, and isn't carried forward.
+- A recovery displaces more than it takes if lower deductions already take the pay below the protected
+  amount. With 2,480 net, 1,000 of savings and 1,800 protected, recovering 0.01 displaces 320.01.
 - Recording a pay day drops the forecast up to that date. A recorded deduction that breaks the limits
   is refused.
 - A leaver's forecast stops at the last day, or just before the final pay if that's sooner. A later
   notice replaces an earlier one, and no notice undoes pay that's already recorded.
+- Pay between a leaver's last day and the final pay isn't planned, since the final pay may replace it.
+  If it's really paid, it can be recorded under the usual percentage. Until then, what it would cover
+  is proposed for an invoice or a write-off.
+- If a later notice names another final pay after the first was recorded, the final percentage applies
+  to that one too. The protected amount holds on both.
 - A notice is refused if its final pay is before the claim, or isn't after the last recorded pay. For
   someone who has had their final pay, give the last day alone.
 - A leaver's small remainder is only proposed as a write-off. It's outstanding until one is recorded.
