@@ -1,5 +1,6 @@
-import ./samples { day, overpaid_slip, salary, sample_tables, underpaid_slip }
+import ./samples { day, overpaid_slip, salary, sample_tables, tax_year, underpaid_slip }
 import ./slips { Line }
+import ./tables { TaxYear }
 
 const empty = Account { offset: 0, too_old: 0, closed: 0, claimable: 0, arrears: 0 }
 
@@ -47,6 +48,42 @@ test "an old underpayment cancels old overpayments, and then reduces the claim" 
     overpaid_slip("2026-11-30"),
   ])
   expect result.employee == Account { ..empty, offset: 228, claimable: 76 }
+}
+
+test "the debt is the same on the day after an underpayment passes the time limit" {
+  var rules = Tables { ..sample_tables(), claim_months: 12, pension_refund_months: 24 }
+  rules.tax_years[1].open_until = day("2027-03-31")
+  given = [
+    overpaid_slip("2025-11-30"),
+    underpaid_slip("2026-01-31", 100),
+    overpaid_slip("2026-12-31"),
+  ]
+  result = assess(given, rules, day(each("2027-01-31", "2027-02-01")))
+  expect result.employee == Account { ..empty, offset: 76, too_old: 152, claimable: 76 }
+  expect result.tax_office == Account { ..empty, offset: 19, too_old: 38, claimable: 19 }
+  expect result.pension_fund == Account { ..empty, offset: 5, too_old: 10, claimable: 5 }
+}
+
+test "an old underpayment cancels its own slip's overpayment, and the rest keeps its gross credit" {
+  rules = Tables {
+    ..sample_tables(),
+    tax_years: [tax_year(2025), TaxYear { ..tax_year(2026), open_until: day("2026-12-31") }],
+    claim_months: 12,
+    closed_tax_basis: :gross,
+    closed_pension_basis: :gross,
+  }
+
+  var mixed = Slip { ..underpaid_slip("2026-01-31", 100), tax: 377.60, pension: 152 }
+  mixed.lines.push(Line { name: "allowance", paid: 40, correct: 0 })
+  given = [overpaid_slip("2025-11-30"), mixed, overpaid_slip("2026-12-31")]
+  result = assess(given, rules, day("2027-02-01"))
+  expect result.employee == Account { ..empty, offset: 90.40, too_old: 152, claimable: 130 }
+  expect result.tax_office == Account { ..empty, offset: 7.60, too_old: 38 }
+  expect result.pension_fund == Account { ..empty, offset: 2, too_old: 10, claimable: 10 }
+
+  // The slip's row still shows the whole underpayment, as past the time limit.
+  expect result.findings[1].mistake.under.gross() == 100
+  expect result.findings[1].routes.tax == Route { party: :tax_office, standing: :too_old }
 }
 
 test "on a gross basis, a closed year's underpayment is offset gross too" {
