@@ -169,6 +169,28 @@ pub fn assess(all_slips: [Slip], rules: Tables, claimed_on: Date) -> Assessment
   }
 }
 
+// Pay passing the time limit never raises what anyone is asked for, or lowers their arrears.
+pub proof fn shorter_limit_never_asks_more(
+  all_slips: [Slip],
+  rules: Tables,
+  claimed_on: Date,
+  claim_months: tables.Months,
+  party: Party,
+) {
+  require claim_months <= rules.claim_months
+  require assess(all_slips, rules, claimed_on) succeeds
+
+  spec shorter = Tables { ..rules, claim_months }
+
+  claim assess(all_slips, shorter, claimed_on)
+    .account(party)
+    .asks_no_more_than(assess(all_slips, rules, claimed_on).account(party))
+}
+
+spec fn Account.asks_no_more_than(self, other: Account) -> Bool {
+  @claimable <= other.claimable and @arrears >= other.arrears
+}
+
 spec fn overpaid_in_time(slip: Slip, rules: Tables, claimed_on: Date) -> Int {
   if tables.is_within(rules.claim_months, slip.paid_on, claimed_on) { slip.overpaid() } else { 0 }
 }

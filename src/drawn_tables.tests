@@ -152,20 +152,23 @@ fn Law.entries(
   over: Split,
   under: Split,
 ) -> List<Entry> {
-  if not is_in_limit(@claim_months, place, today) {
-    return [
-      Entry(:employee, :too_old, over.net, under.net),
-      Entry(:tax_office, :too_old, over.tax, under.tax),
-      Entry(:pension_fund, :too_old, over.pension, under.pension),
-    ]
-  }
-
   is_refundable = is_in_limit(@refund_months, place, today)
-  [
+  var entries: List<Entry> = [
     Entry(:employee, :claimable, over.net, under.net),
     withheld_entry(:tax_office, today <= year.open_until.place(), @tax_basis, over.tax, under.tax),
     withheld_entry(:pension_fund, is_refundable, @pension_basis, over.pension, under.pension),
   ]
+  if is_in_limit(@claim_months, place, today) { return entries }
+
+  // Each overpayment becomes too old, and takes along as much of the underpayment as it cancels.
+  for at, party in [Party.employee, :tax_office, :pension_fund] {
+    expired = replace(edit entries[at].over, 0)
+    canceled = min(expired, entries[at].under)
+    entries[at].under -= canceled
+    entries.push(Entry { party, standing: :too_old, over: expired, under: canceled })
+  }
+
+  entries
 }
 
 // Each cent that was underpaid cancels one of its own standing, or else a claimable one.

@@ -43,11 +43,11 @@ table Period | month: Str | is_too_old: Bool | is_tax_open: Bool | is_pension_op
 type Excess { recent: Int = 0, closed: Int = 0, too_old: Int = 0 }
 
 fn expect_account(account: Account, excess: Excess) {
-  position = excess.recent + min(excess.closed, 0) + min(excess.too_old, 0)
+  position = excess.recent + min(excess.closed, 0)
   expect account.claimable.units == max(position, 0)
   expect account.arrears.units == max(-position, 0)
   expect account.closed.units == max(excess.closed, 0)
-  expect account.too_old.units == max(excess.too_old, 0)
+  expect account.too_old.units == excess.too_old
 }
 
 test "an assessment matches running the payroll again with the correct pay" (
@@ -72,14 +72,18 @@ test "an assessment matches running the payroll again with the correct pay" (
       pension: cents(paid.pension),
     })
 
-    net = paid.net - correct.net
-    tax = paid.tax - correct.tax
-    pension = paid.pension - correct.pension
+    var net = paid.net - correct.net
+    var tax = paid.tax - correct.tax
+    var pension = paid.pension - correct.pension
+
+    // Only what an old slip paid too much expires. What it paid too little counts like any other.
     if period.is_too_old {
-      employee.too_old += net
-      office.too_old += tax
-      fund.too_old += pension
-      continue
+      employee.too_old += max(net, 0)
+      office.too_old += max(tax, 0)
+      fund.too_old += max(pension, 0)
+      net = min(net, 0)
+      tax = min(tax, 0)
+      pension = min(pension, 0)
     }
 
     employee.recent += net
