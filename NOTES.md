@@ -1,10 +1,6 @@
 # Notes
 
 ## Open questions
-6. **May an overpayment that's too old use up an old underpayment from another month?** It does. So
-   a later claim can ask for more: with 152 too old, 152 recent and 76 underpaid, the employee owes 76
-   while the underpayment is in time, and 152 a day later. The alternative is to cancel only within
-   one slip, and to take the rest off the claim.
 9. **What if the limits change, or payroll took too much?** One table judges every event, so raising
    the protected amount can get an earlier, lawful deduction refused, and the case with it. Such a
    deduction can only be booked as `received`. Nothing can be booked beyond what's owed, so there are
@@ -20,14 +16,18 @@
 4. Recovered, written-off and outstanding amounts add up to the overpayment, to the cent.
 5. I'm never asked for pay that's too old to claim, or for tax or pension that can be reversed.
 6. No more is taken from me than I owe, and nothing is taken from pay that I won't get once I leave.
+7. Pay passing the time limit never raises what I owe or lowers my arrears: the same slips and tables
+   with a smaller `claim_months` never ask more of me.
 
 ## Other rules
 The brief names no country, so the law comes in through the employer's tables.
 
 - "The same period" for an underpayment is all the slips that are handed in, and not only the slip
   with the overpayment.
-- An underpayment never expires. One that's past the time limit first cancels overpayments that are
-  too, and then reduces the claim. A recent one is never set against an overpayment that's too old.
+- An underpayment never expires. Past the time limit, it first cancels what its own slip overpaid: net
+  against net, tax against tax, pension against pension. The rest counts as if the slip were in time,
+  for the same party and with the same standing, though the slip's row says that it's past the limit.
+  No underpayment is set against another slip's overpayment that's too old.
 - An underpayment is offset party by party: net against net, tax against tax, pension against
   pension. What's left is reported as arrears, and paying those is up to payroll. On a gross
   basis, an underpayment's closed tax or pension is credited to the employee.

@@ -80,9 +80,10 @@ they're stated in terms of the case's own tables, pay and events. They're about 
   tables' dates and bases give. That includes counting the months of a time limit.
 - The report has one row for each wrong slip, oldest first, with that slip's own figures.
 - The employee is never asked for pay that's too old, or for tax or pension that can be reversed.
-  But pay that's too old does use up underpayments that are past the time limit too.
+- The same slips and tables with a smaller `claim_months` never ask more of any party, or lower its
+  arrears.
 - Every cent of underpayment is offset or reported as arrears, and no party is claimed from while the
-  employer owes it arrears. A recent underpayment is never set against pay that's too old.
+  employer owes it arrears. Pay that's too old cancels no underpayment but that of its own slip.
 - Slips are refused just when a date is repeated or after the claim, a wrong slip has no tax year or
   is off the bands by more than the tolerance, or the amounts are too large.
 

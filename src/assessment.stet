@@ -2,7 +2,7 @@
 pub module
 
 import time { Date }
-import ./findings { Finding, Party, Route, Standing }
+import ./findings { Finding, Party, Route, Routes, Standing }
 import ./money { Amount, Money }
 import ./slips { Slip }
 import ./tables { Tables }
@@ -140,9 +140,10 @@ pub fn assess(all_slips: [Slip], rules: Tables, claimed_on: Date) -> Assessment
     ).units <= all_slips[..at].sum(done => overpaid_in_time(done, rules, claimed_on))
 
     invariant employee.in_time() + tax_office.in_time() + pension_fund.in_time()
-      == all_slips[..at].sum(done => surplus_in_time(done, rules, claimed_on))
+      <= all_slips[..at].sum(done => surplus_in_time(done, rules, claimed_on))
     invariant employee.claimable.surplus()
       <= all_slips[..at].sum(done => findings.most_repayable(done, rules, claimed_on))
+    invariant every pots in [employee, tax_office, pension_fund] { pots.too_old.surplus() >= 0 }
     invariant employee.is_total_of(all_slips[..at], :employee, rules, claimed_on)
     invariant tax_office.is_total_of(all_slips[..at], :tax_office, rules, claimed_on)
     invariant pension_fund.is_total_of(all_slips[..at], :pension_fund, rules, claimed_on)
@@ -151,9 +152,10 @@ pub fn assess(all_slips: [Slip], rules: Tables, claimed_on: Date) -> Assessment
     finding = findings.examine(slip, rules, claimed_on)
     overpaid = money.add(overpaid, finding.mistake.over.gross())
     underpaid = money.add(underpaid, finding.mistake.under.gross())
-    employee.add(finding, :employee)
-    tax_office.add(finding, :tax_office)
-    pension_fund.add(finding, :pension_fund)
+    credit_routes = finding.credit_routes(rules, claimed_on)
+    employee.add(finding, credit_routes, :employee)
+    tax_office.add(finding, credit_routes, :tax_office)
+    pension_fund.add(finding, credit_routes, :pension_fund)
     found.push(finding)
   }
 
@@ -178,13 +180,26 @@ pub proof fn shorter_limit_never_asks_more(
   party: Party,
 ) {
   require claim_months <= rules.claim_months
-  require assess(all_slips, rules, claimed_on) succeeds
 
   spec shorter = Tables { ..rules, claim_months }
 
-  claim assess(all_slips, shorter, claimed_on)
-    .account(party)
-    .asks_no_more_than(assess(all_slips, rules, claimed_on).account(party))
+  claim if assess(all_slips, rules, claimed_on) returns before {
+    if assess(all_slips, shorter, claimed_on) returns after {
+      after.account(party).asks_no_more_than(before.account(party))
+    }
+  }
+
+  prove every day: Date { shorter.year_of(day) == rules.year_of(day) }
+  prove every standing in [Standing.claimable, :closed] {
+    total_surplus(all_slips, party, standing, shorter, claimed_on)
+      <= total_surplus(all_slips, party, standing, rules, claimed_on)
+  } by {
+    sum_le(
+      all_slips,
+      slip => findings.surplus(slip, Route { party, standing }, shorter, claimed_on),
+      slip => findings.surplus(slip, Route { party, standing }, rules, claimed_on),
+    )
+  }
 }
 
 spec fn Account.asks_no_more_than(self, other: Account) -> Bool {
@@ -213,7 +228,7 @@ spec fn total_surplus(
 // What the party is asked for, in cents. It's negative if the employer owes arrears.
 spec fn Account.position(self) -> Int { (@claimable - @arrears).units }
 
-// A surplus that's closed or too old is never claimed, but such a shortfall reduces the claim.
+// A surplus that's closed or too old is never claimed, but a closed shortfall reduces the claim.
 spec fn Account.follows_from(
   self,
   all_slips: [Slip],
@@ -224,9 +239,9 @@ spec fn Account.follows_from(
   claimable = total_surplus(all_slips, party, :claimable, rules, claimed_on)
   closed = total_surplus(all_slips, party, :closed, rules, claimed_on)
   too_old = total_surplus(all_slips, party, :too_old, rules, claimed_on)
-  @position() == claimable + min(closed, 0) + min(too_old, 0)
+  @position() == claimable + min(closed, 0)
     and @closed.units == max(closed, 0)
-    and @too_old.units == max(too_old, 0)
+    and @too_old.units == too_old
 }
 
 spec fn has_usable_dates(all_slips: [Slip], claimed_on: Date) -> Bool {
@@ -254,9 +269,9 @@ fn check_dates(all_slips: [Slip], claimed_on: Date) {
 
 type Pot { over: Money = 0, under: Money = 0 }
 
-fn Pot.add(edit self, finding: Finding, route: Route) {
+fn Pot.add(edit self, finding: Finding, credit_routes: Routes, route: Route) {
   @over += finding.routes.portion(finding.mistake.over, route)
-  @under += finding.routes.portion(finding.mistake.under, route)
+  @under += finding.underpaid(credit_routes, route)
 }
 
 spec fn Pot.surplus(self) -> Int { (@over - @under).units }
@@ -264,7 +279,8 @@ spec fn Pot.surplus(self) -> Int { (@over - @under).units }
 fn Pot.overpayment_left(self) -> Money { money.excess(@over, @under) }
 fn Pot.underpayment_left(self) -> Money { money.excess(@under, @over) }
 
-// One party's share of the mistakes, by standing.
+// One party's share of the mistakes, by standing. `too_old` has only the underpayments that cancel
+// their own slip's overpayment, so none is ever left over there.
 type Pots { claimable: Pot = Pot {}, closed: Pot = Pot {}, too_old: Pot = Pot {} }
 
 fn Pots.over(self) -> Amount { @claimable.over + @closed.over + @too_old.over }
@@ -284,10 +300,10 @@ spec fn Pots.is_total_of(
     and @too_old.surplus() == total_surplus(all_slips, party, :too_old, rules, claimed_on)
 }
 
-fn Pots.add(edit self, finding: Finding, party: Party) {
-  @claimable.add(finding, Route { party, standing: :claimable })
-  @closed.add(finding, Route { party, standing: :closed })
-  @too_old.add(finding, Route { party, standing: :too_old })
+fn Pots.add(edit self, finding: Finding, credit_routes: Routes, party: Party) {
+  @claimable.add(finding, credit_routes, Route { party, standing: :claimable })
+  @closed.add(finding, credit_routes, Route { party, standing: :closed })
+  @too_old.add(finding, credit_routes, Route { party, standing: :too_old })
 }
 
 // An underpayment first cancels overpayments of its own standing, and what's left of it reduces the
@@ -297,7 +313,7 @@ fn Pots.offset(self) -> Account {
   claim result.claimable <= money.excess(@claimable.over, @claimable.under)
   claim result.arrears >= money.excess(@claimable.under, @claimable.over)
 
-  credit: Money = @claimable.under + @closed.underpayment_left() + @too_old.underpayment_left()
+  credit: Money = @claimable.under + @closed.underpayment_left()
   arrears = money.excess(credit, @claimable.over)
   Account {
     offset: @under() - arrears,

@@ -41,13 +41,13 @@ test "an overpayment that's too old can't swallow a recent underpayment" {
   expect result.employee == Account { ..empty, too_old: 152, arrears: 76 }
 }
 
-test "an old underpayment cancels old overpayments, and then reduces the claim" {
+test "an old underpayment isn't spent on another slip's old overpayment" {
   result = assessed([
     overpaid_slip("2024-10-31"),
     underpaid_slip("2024-11-30", 300),
     overpaid_slip("2026-11-30"),
   ])
-  expect result.employee == Account { ..empty, offset: 228, claimable: 76 }
+  expect result.employee == Account { ..empty, offset: 152, too_old: 152, arrears: 76 }
 }
 
 test "the debt is the same on the day after an underpayment passes the time limit" {
@@ -84,6 +84,15 @@ test "an old underpayment cancels its own slip's overpayment, and the rest keeps
   // The slip's row still shows the whole underpayment, as past the time limit.
   expect result.findings[1].mistake.under.gross() == 100
   expect result.findings[1].routes.tax == Route { party: :tax_office, standing: :too_old }
+}
+
+test "on an old slip, net cancels only net, and tax only tax" {
+  var slip = underpaid_slip("2024-11-30", 100)
+  slip.lines.push(Line { name: "meals", paid: 100, correct: 0, treatment: :tax_free })
+  result = assessed([slip, overpaid_slip("2025-11-30")])
+  expect result.employee == Account { ..empty, offset: 76, too_old: 24, claimable: 152 }
+  expect result.tax_office == Account { ..empty, offset: 19, closed: 19 }
+  expect result.pension_fund == Account { ..empty, offset: 5, closed: 5 }
 }
 
 test "on a gross basis, a closed year's underpayment is offset gross too" {

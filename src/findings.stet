@@ -14,11 +14,12 @@ pub type Standing = claimable | closed | too_old
 pub data Route { party: Party, standing: Standing }
 pub data Routes { net: Route, tax: Route, pension: Route }
 
-// What was wrong with one slip. Its underpayments take the same routes as its overpayments.
+// What was wrong with one slip. An underpayment takes the same route as the overpayment that it
+// cancels there, and the rest of it takes `credit_routes`.
 pub data Finding { paid_on: Date, mistake: Mistake, routes: Routes }
 
-pub spec fn Finding.surplus(self, route: Route) -> Int {
-  (@routes.portion(@mistake.over, route) - @routes.portion(@mistake.under, route)).units
+pub spec fn Finding.surplus(self, credit_routes: Routes, route: Route) -> Int {
+  (@routes.portion(@mistake.over, route) - @underpaid(credit_routes, route)).units
 }
 
 // How much of one mistake takes this route, going by the dates in the tables.
@@ -30,9 +31,27 @@ pub spec fn routed(
   rules: Tables,
   claimed_on: Date,
 ) -> Int {
-  is_in_time = tables.is_within(rules.claim_months, paid_on, claimed_on)
-  if is_in_time == (route.standing == :too_old) { return 0 }
+  if tables.is_within(rules.claim_months, paid_on, claimed_on) {
+    return routed_in_time(mistake, route, paid_on, year, rules, claimed_on)
+  }
 
+  match (route.party, route.standing) {
+    (:employee, :too_old) => mistake.net
+    (:tax_office, :too_old) => mistake.tax
+    (:pension_fund, :too_old) => mistake.pension
+    else => 0
+  }
+}
+
+// The same, as if the slip were in time.
+spec fn routed_in_time(
+  mistake: Cents,
+  route: Route,
+  paid_on: Date,
+  year: TaxYear,
+  rules: Tables,
+  claimed_on: Date,
+) -> Int {
   is_tax_closed = claimed_on > year.open_until
   is_pension_closed = not tables.is_within(rules.pension_refund_months, paid_on, claimed_on)
   repays_tax = is_tax_closed and rules.closed_tax_basis == :gross
@@ -45,18 +64,18 @@ pub spec fn routed(
     (:pension_fund, :claimable) if not is_pension_closed => mistake.pension
     (:tax_office, :closed) if is_tax_closed and not repays_tax => mistake.tax
     (:pension_fund, :closed) if is_pension_closed and not repays_pension => mistake.pension
-    (:employee, :too_old) => mistake.net
-    (:tax_office, :too_old) => mistake.tax
-    (:pension_fund, :too_old) => mistake.pension
     else => 0
   }
 }
 
-// How much more a slip paid along this route than it should have, in cents. It may be negative.
+// How much more a slip paid along this route than it should have, in cents. It may be negative. Of
+// its net, tax and pension, those that were too much can become too old, and the others can't.
 pub spec fn surplus(slip: Slip, route: Route, rules: Tables, claimed_on: Date) -> Int {
   year = rules.year_of(slip.paid_on) else return 0
-  routed(slip.over(year), route, slip.paid_on, year, rules, claimed_on)
-    - routed(slip.under(year), route, slip.paid_on, year, rules, claimed_on)
+  over = slip.over(year)
+  under = slip.under(year)
+  routed(over.beyond(under), route, slip.paid_on, year, rules, claimed_on)
+    - routed_in_time(under.beyond(over), route, slip.paid_on, year, rules, claimed_on)
 }
 
 // Whether this has the slip's date and mistakes, routed as the tables' dates say.
@@ -107,28 +126,42 @@ pub fn examine(slip: Slip, rules: Tables, claimed_on: Date) -> Finding
 
   claim if succeeds { result.is_about(slip, rules, claimed_on) }
   claim if succeeds {
+    credit_routes = result.credit_routes(rules, claimed_on)
     every route: Route {
-      result.surplus(route) == surplus(slip, route, rules, claimed_on)
+      result.surplus(credit_routes, route) == surplus(slip, route, rules, claimed_on)
     }
   }
 
   claim if succeeds {
-    result.surplus(Route { party: :employee, standing: :claimable })
+    credit_routes = result.credit_routes(rules, claimed_on)
+    result.surplus(credit_routes, Route { party: :employee, standing: :claimable })
       <= most_repayable(slip, rules, claimed_on)
   }
 
   year = rules.year_of(slip.paid_on) else fail SlipError.no_tax_year(slip.paid_on)
-  age = Age {
-    is_in_time: tables.is_within(rules.claim_months, slip.paid_on, claimed_on),
-    is_tax_year_open: claimed_on <= year.open_until,
-    is_pension_refundable: tables.is_within(rules.pension_refund_months, slip.paid_on, claimed_on),
-  }
-
+  age = Age(slip.paid_on, year, rules, claimed_on)
   Finding {
     paid_on: slip.paid_on,
     mistake: slip.rework(year, rules.tolerance),
     routes: routes_for(age, rules.closed_tax_basis, rules.closed_pension_basis),
   }
+}
+
+// A credit never expires, so it takes the routes that its slip would have if it were in time.
+pub fn Finding.credit_routes(self, rules: Tables, claimed_on: Date) -> Routes fails SlipError {
+  // Most slips have no credit, and this spares them a second search for their year.
+  if @mistake.credit().gross() == 0 { return @routes }
+
+  year = rules.year_of(@paid_on) else fail SlipError.no_tax_year(@paid_on)
+  age = Age { ..Age(@paid_on, year, rules, claimed_on), is_in_time: true }
+  routes_for(age, rules.closed_tax_basis, rules.closed_pension_basis)
+}
+
+// Returns how much of the underpayment takes this route, when its credit takes `credit_routes`.
+pub fn Finding.underpaid(self, credit_routes: Routes, route: Route) -> Amount {
+  credit = @mistake.credit()
+  canceled = @routes.portion(@mistake.under, route) - @routes.portion(credit, route)
+  canceled + credit_routes.portion(credit, route)
 }
 
 // Returns how much of `split` takes this route.
@@ -140,6 +173,14 @@ pub fn Routes.portion(self, split: Split, route: Route) -> Amount {
 }
 
 type Age { is_in_time: Bool, is_tax_year_open: Bool, is_pension_refundable: Bool }
+
+fn Age.new(paid_on: Date, year: TaxYear, rules: Tables, claimed_on: Date) -> Age {
+  Age {
+    is_in_time: tables.is_within(rules.claim_months, paid_on, claimed_on),
+    is_tax_year_open: claimed_on <= year.open_until,
+    is_pension_refundable: tables.is_within(rules.pension_refund_months, paid_on, claimed_on),
+  }
+}
 
 fn routes_for(age: Age, tax_basis: Basis, pension_basis: Basis) -> Routes {
   // Nothing that's too old is claimed from anyone.

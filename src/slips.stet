@@ -25,6 +25,15 @@ pub fn Split.gross(self) -> money.Amount { @net + @tax + @pension }
 // One slip can have mistakes both ways.
 pub data Mistake { over: Split, under: Split }
 
+// What's left of the underpayment once it has canceled the same slip's overpayment, part by part.
+pub fn Mistake.credit(self) -> Split {
+  Split {
+    net: money.excess(@under.net, @over.net),
+    tax: money.excess(@under.tax, @over.tax),
+    pension: money.excess(@under.pension, @over.pension),
+  }
+}
+
 pub type SlipError =
   | no_tax_year(paid_on: Date)
   | tax_differs(paid_on: Date, withheld: Money, expected: Money)
@@ -73,6 +82,14 @@ spec fn pensionable_of(lines: [Line], version: Version) -> Int {
 
 // A Split in cents, as claims count them.
 pub spec data Cents { net: Int, tax: Int, pension: Int }
+
+pub spec fn Cents.beyond(self, other: Cents) -> Cents {
+  Cents {
+    net: max(@net - other.net, 0),
+    tax: max(@tax - other.tax, 0),
+    pension: max(@pension - other.pension, 0),
+  }
+}
 
 pub spec fn Split.cents(self) -> Cents {
   Cents { net: @net.units, tax: @tax.units, pension: @pension.units }
