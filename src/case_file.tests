@@ -104,3 +104,48 @@ test "values that make no sense are refused as they're read" {
   )
   expect edited(from, to) fails json.Error { .. }
 }
+
+// The employee owes 1,520.00. Until a change, 1,800.00 is protected and 10% can be recovered.
+fn case_with(changes: Str, future_pay: Str = "", events: Str = "") -> Case {
+  Case.parse("""
+    \{"claimed_on": "2027-01-08",
+    "tables": \{"claim_months": 12, "pension_refund_months": 24, "tax_years": [
+      \{"from": "2026-01-01", "to": "2026-12-31", "open_until": "2028-03-31",
+      "tax": [\{"above": 1000, "percent": 20}], "pension": [\{"above": 0, "percent": 5}]}]},
+    "permitted_deductions": \{"protected": 1800, "percent": 10, "recovery_priority": 2,
+      "priorities": \{"savings": 3}, "changes": [{changes}]},
+    "slips": [\{"paid_on": "2026-12-31", "tax": 750, "pension": 250,
+      "lines": [\{"name": "salary", "paid": 5000, "correct": 3000}]}],
+    "future_pay": [{future_pay}], "events": [{events}]}
+    """)
+}
+
+fn summary(installments: [Installment]) -> List<Text> {
+  installments.map(each => "{each.on} takes {each.recovery}, leaves {each.take_home}")
+}
+
+const january_pay = `{"type": "pay", "on": "2027-01-31", "net": 2050, "recovered": 205}`
+
+test "a rise in the protected amount spares later pay, and lets an earlier deduction stand" {
+  outcome = case_with(
+    `{"from": "2027-02-28", "protected": 1900}, {"from": "2027-04-01", "percent": 5}`,
+    `{"on": "2027-01-31", "times": 4, "net": 2050}`,
+    january_pay,
+  ).work_out()
+  expect summary(outcome.recovery.history) == ["2027-01-31 takes 205.00, leaves 1845.00"]
+  expect summary(outcome.schedule.installments) == [
+    "2027-02-28 takes 150.00, leaves 1900.00",
+    "2027-03-31 takes 150.00, leaves 1900.00",
+    "2027-04-30 takes 102.50, leaves 1947.50",
+  ]
+  expect outcome.schedule.remainder == 912.50
+}
+
+test "a recorded deduction that breaks its own day's limits is refused" {
+  change =
+    each(`{"from": "2027-01-31", "protected": 1900}`, `{"from": "2020-01-01", "protected": 1900}`)
+  expect case_with(change, events: january_pay).work_out() fails CaseError.refused_event(
+    1,
+    "at most 150.00 can be recovered from the pay of 2027-01-31, and not 205.00",
+  )
+}
