@@ -6,6 +6,7 @@ part case_rules, case_proofs
 import json { Json }
 import time { Date }
 import ./assessment { Assessment }
+import ./changes { Changes }
 import ./deductions { Deduction, Installment, Limits, Pay }
 import ./findings { Party }
 import ./ledger { Ledger }
@@ -32,6 +33,7 @@ pub data DeductionTable {
   write_off_up_to: Money = 0,
   recovery_priority: Int,
   priorities: Map<Text, Int> = Map(),  // by kind of deduction
+  changes: Changes = [],
 }
 
 // Amounts by kind of deduction.
@@ -195,6 +197,7 @@ fn DeductionTable.policy(self) -> Policy {
     limits: Limits { protected: @protected, percent: @percent, priority: @recovery_priority },
     final_percent: @final_percent,
     write_off_up_to: @write_off_up_to,
+    changes: @changes,
   }
 }
 

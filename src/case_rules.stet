@@ -39,13 +39,14 @@ spec fn DeductionTable.permits(
   amounts: Deductions,
   percent: Percent,
 ) -> Bool {
+  protected = changes.in_force(@changes, taken.on).protected else @protected
   others = amounts.entry_list()
   all = others.sum(other => other.value)
   senior = others.sum(other => if @is_below_recovery(other.key) { 0 } else { other.value })
   taken.take_home == net - taken.recovery - all + taken.displaced.sum(part => part.amount)
     and taken.recovery.units * 1_000_000 <= net.units * percent.units
-    and (taken.recovery == 0 or min(taken.take_home, net - senior - taken.recovery) >= @protected)
-    and (taken.displaced.size == 0 or (taken.recovery > 0 and taken.take_home == @protected))
+    and (taken.recovery == 0 or min(taken.take_home, net - senior - taken.recovery) >= protected)
+    and (taken.displaced.size == 0 or (taken.recovery > 0 and taken.take_home == protected))
     and @is_from_the_bottom(taken.displaced, amounts)
     and every part in taken.displaced {
       @is_below_recovery(part.kind)
@@ -73,7 +74,9 @@ spec fn DeductionTable.is_from_the_bottom(
 
 spec fn DeductionTable.percent_on(self, on: Date, notice: LeavingEvent?) -> Percent {
   is_final = notice is some(leaving) and leaving.final_pay is some(pay) and pay.on == on
-  if is_final { @final_percent else @percent } else { @percent }
+  changed = changes.in_force(@changes, on)
+  usual = changed.percent else @percent
+  if is_final { changed.final_percent else @final_percent else usual } else { usual }
 }
 
 spec fn DeductionTable.gives(self, policy: Policy) -> Bool {
@@ -82,6 +85,7 @@ spec fn DeductionTable.gives(self, policy: Policy) -> Bool {
     and policy.limits.priority == @recovery_priority
     and policy.final_percent == @final_percent
     and policy.write_off_up_to == @write_off_up_to
+    and policy.changes == @changes
 }
 
 spec fn last_notice(events: [Event]) -> LeavingEvent? {

@@ -6,6 +6,7 @@ import ./case_file {
   Case, CaseError, DeductionTable, Deductions, Event, FinalPay, LeavingEvent, PayEvent, PayRun,
   Settled,
 }
+import ./changes { Change }
 import ./deductions { Installment }
 import ./findings { Party }
 import ./money { Amount, Money, Rate }
@@ -28,7 +29,14 @@ type WholePercent = Int where 0 <= it <= 100
 
 const kinds: List<Text> = ["support", "loan", "savings"]
 
-// `ranks` has one for each of the kinds.
+type Revision {
+  week: Week,
+  protected: Small?,
+  percent: WholePercent?,
+  final_percent: WholePercent?,
+}
+
+// `ranks` has one for each of the kinds. Of the revisions in one week, only the first is made.
 type Terms {
   protected: Small,
   percent: WholePercent,
@@ -36,6 +44,27 @@ type Terms {
   write_off_up_to: u8,
   rank: Rank,
   ranks: [Rank; 3],
+  revisions: List<Revision>,
+}
+
+fn Terms.revisions_until(self, last_week: Int) -> List<Revision> {
+  var made = List<Revision>()
+  for week in -1..=last_week {
+    if @revisions.first_where(each => each.week == week) is some(revision) { made.push(revision) }
+  }
+
+  made
+}
+
+fn Terms.in_week(self, week: Int) -> Terms {
+  var terms = self
+  for revision in @revisions_until(week) {
+    if revision.protected is some(protected) { terms.protected = protected }
+    if revision.percent is some(percent) { terms.percent = percent }
+    if revision.final_percent is some(percent) { terms.final_percent = percent }
+  }
+
+  terms
 }
 
 fn Terms.as_table(self) -> DeductionTable {
@@ -48,6 +77,12 @@ fn Terms.as_table(self) -> DeductionTable {
     write_off_up_to: cents(@write_off_up_to),
     recovery_priority: @rank,
     priorities,
+    changes: @revisions_until(8).map(revision => Change {
+      from: date_of(revision.week),
+      protected: revision.protected.map(count => cents(count)),
+      percent: revision.percent.map(percent => Rate(percent)),
+      final_percent: revision.final_percent.map(percent => Rate(percent)),
+    }),
   }
 }
 
@@ -120,11 +155,12 @@ fn Model.final_pay(self) -> (Week, Wage)? { try (try @notice).final_pay }
 // Takes a cent at a time, until one more would break a rule. Then the lower deductions give up a
 // cent at a time, until the protected amount is left.
 fn Model.deduct(self, week: Int, wage: Wage, wanted: Int) -> Payday {
+  terms = @terms.in_week(week)
   is_final = @final_pay() is some((final_week, _)) and final_week == week
-  percent = if is_final { @terms.final_percent else @terms.percent } else { @terms.percent }
-  var spare = Int(wage.net) - @terms.protected, recovery = 0
+  percent = if is_final { terms.final_percent else terms.percent } else { terms.percent }
+  var spare = Int(wage.net) - terms.protected, recovery = 0
   for at, amount in wage.others {
-    if @terms.ranks[at] <= @terms.rank { spare -= amount }
+    if terms.ranks[at] <= terms.rank { spare -= amount }
   }
 
   while recovery < wanted and recovery < spare and (recovery + 1) * 100 <= wage.net * percent {
@@ -133,10 +169,10 @@ fn Model.deduct(self, week: Int, wage: Wage, wanted: Int) -> Payday {
 
   var take_home = Int(wage.net) - recovery - wage.others.sum(amount => Int(amount))
   var given_up: List<Int> = [0, 0, 0]
-  while recovery > 0 and take_home < @terms.protected {
+  while recovery > 0 and take_home < terms.protected {
     lowest = [0, 1, 2]
         .filter(at => given_up[at] < wage.others[at])
-        .max_by(at => (@terms.ranks[at], at))
+        .max_by(at => (terms.ranks[at], at))
       else panic("there was pay to spare")
     given_up[lowest] += 1
     take_home += 1
@@ -242,6 +278,23 @@ test "a case matches a plain model, after any events" (terms: Terms, wages: Wage
   expect outcome.schedule.installments.map(payday_of) == plan
   expect outcome.schedule.remainder.units == remainder
   expect outcome.schedule.next_step == model.next_step(remainder)
+}
+
+test "a change of limits never alters or refuses a deduction from before it" (
+  terms: Terms,
+  wages: Wages,
+  steps: Steps,
+  added: Revision,
+) {
+  earlier_steps = steps.filter(step => not (step is :pay(week, _, _) and week >= added.week))
+  (case, _) = played(terms, wages, earlier_steps)
+  revised = Terms { ..terms, revisions: [added] + terms.revisions }
+  before = case.work_out()
+  after = Case { ..case, permitted_deductions: revised.as_table() }.work_out()
+  from = date_of(added.week)
+  expect after.recovery.history == before.recovery.history
+  expect after.schedule.installments.filter(planned => planned.on < from)
+    == before.schedule.installments.filter(planned => planned.on < from)
 }
 
 // The words after `label`, on each line of the statement that starts with it.

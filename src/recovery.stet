@@ -3,6 +3,7 @@ pub module
 
 import time { Date }
 import ./assessment { Assessment }
+import ./changes { Changes }
 import ./deductions { Installment, Limits, Pay }
 import ./findings { Party }
 import ./ledger { Ledger, Settlement }
@@ -12,6 +13,7 @@ pub data Policy {
   limits: Limits,
   final_percent: Percent? = none,  // replaces the usual percentage on a leaver's final pay
   write_off_up_to: Money = 0,      // a leaver isn't invoiced for this much or less
+  changes: Changes = [],           // each replaces some of the figures above, from its date on
 }
 
 // `final_pay` is none if there's no more to come, apart from forecast pay up to `last_day`.
@@ -71,16 +73,23 @@ pub spec fn Recovery.is_still_paid_on(self, on: Date) -> Bool {
   on <= final_pay.on
 }
 
-// The employer's limits, with the final percentage on the day of a leaver's final pay alone.
+// The limits in force on this day, with the final percentage on a leaver's final pay alone.
 pub spec fn Recovery.limits_for(self, on: Date) -> Limits {
+  changed = changes.in_force(@policy.changes, on)
+  usual = Limits {
+    protected: changed.protected else @policy.limits.protected,
+    percent: changed.percent else @policy.limits.percent,
+    priority: @policy.limits.priority,
+  }
+
   if @leaving is some(leaving)
       and leaving.final_pay is some(pay)
       and pay.on == on
-      and @policy.final_percent is some(percent) {
-    return Limits { ..@policy.limits, percent }
+      and (changed.final_percent else @policy.final_percent) is some(percent) {
+    return Limits { ..usual, percent }
   }
 
-  @policy.limits
+  usual
 }
 
 // Whether this is the leaver's final pay, or a forecast day that leaving hasn't canceled.
