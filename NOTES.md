@@ -1,10 +1,6 @@
 # Notes
 
 ## Open questions
-9. **What if the limits change, or payroll took too much?** One table judges every event, so raising
-   the protected amount can get an earlier, lawful deduction refused, and the case with it. Such a
-   deduction can only be booked as `received`. Nothing can be booked beyond what's owed, so there are
-   no refunds. The alternative is dated limits, and a report of each breach.
 10. **Can a tax year close before it ends?** Any `open_until` is accepted, which lets an employer say
     that tax is never reversed. But a mistyped year then writes the tax off, or on a gross basis asks
     the employee for it, and the statement says only "tax closed". It could be refused instead.
@@ -18,6 +14,9 @@
 6. No more is taken from me than I owe, and nothing is taken from pay that I won't get once I leave.
 7. Pay passing the time limit never raises what I owe or lowers my arrears: the same slips and tables
    with a smaller `claim_months` never ask more of me.
+8. Every deduction, planned or recorded, keeps to the protected amount and the percentage in force on
+   its own day.
+9. A change of limits never alters or refuses a deduction from before it.
 
 ## Other rules
 The brief names no country, so the law comes in through the employer's tables.
@@ -54,8 +53,9 @@ The brief names no country, so the law comes in through the employer's tables.
   amount needs. What they give up is reported, and isn't carried forward.
 - A recovery displaces more than it takes if lower deductions already take the pay below the protected
   amount. With 2,480 net, 1,000 of savings and 1,800 protected, recovering 0.01 displaces 320.01.
-- Recording a pay day drops the forecast up to that date. A recorded deduction that breaks the limits
-  is refused.
+- Recording a pay day drops the forecast up to that date. A recorded deduction that breaks its day's
+  limits is refused, and can only be booked as `received`. Nothing can be booked beyond what's owed, so
+  there are no refunds.
 - A leaver's forecast stops at the last day, or just before the final pay if that's sooner. A later
   notice replaces an earlier one, and no notice undoes pay that's already recorded.
 - Pay between a leaver's last day and the final pay isn't planned, since the final pay may replace it.

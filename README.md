@@ -26,7 +26,7 @@ becomes `import payroll/recovery/slips`. The library reads no files and no clock
 | Call | To |
 |-|-|
 | `assessment.assess(slips, tables, claimed_on)` | find what can be claimed from each party |
-| `Recovery.new(assessment, policy)` | start a recovery, whose `ledger` has the balances |
+| `Recovery.new(assessment, policy)` | start a recovery, whose `ledger` has the balances. The policy has the limits and their `changes` |
 | `recovery.schedule(forecast)` | plan the deductions that are still to come |
 | `recovery.record_pay(pay, amount)` | record a deduction that was made |
 | `recovery.settle(party, how, amount)` | record a repayment, a reversal or a write-off |
@@ -52,6 +52,10 @@ Amounts have two decimal places, and percentages four. A name in *italics* may b
   - `recovery_priority`, *`priorities`*: the recovery's rank, and that of each other kind of deduction.
     A smaller number ranks higher, and the recovery loses a tie.
   - *`write_off_up_to`*: the most that's written off, and not invoiced, when someone leaves.
+  - *`changes`*, with strictly rising dates: each has `from`, and any of *`protected`*, *`percent`* and
+    *`final_percent`*. It applies to recorded, forecast and final pay that's dated on or after `from`,
+    which may be before the claim. What it leaves out carries on as it was. If no `final_percent` is in
+    force on the day of a final pay, that day's `percent` applies.
 - `slips`: each has `paid_on`, the `tax` and `pension` that were withheld, and `lines`. A line has a
   `name`, the gross that was `paid`, the `correct` gross, and a *`treatment`* of `ordinary`,
   `not_pensionable` or `tax_free`.
@@ -88,12 +92,13 @@ they're stated in terms of the case's own tables, pay and events. They're about 
   is off the bands by more than the tolerance, or the amounts are too large.
 
 **The deductions**
-- A deduction, planned or recorded, keeps within the percentage. If it takes anything, it leaves at
-  least the protected amount. The final percentage applies only on the day that a leaver's latest
-  notice names as the final pay, so a new notice can bring it back.
+- A deduction, planned or recorded, keeps within the percentage in force on its own day. If it takes
+  anything, it leaves at least that day's protected amount. The final percentage applies only on the
+  day that a leaver's latest notice names as the final pay, so a new notice can bring it back.
 - It displaces only deductions that rank strictly lower, from the lowest up, and no further than the
   protected amount needs. For recorded pay, the displaced amounts and the take-home are what payroll
   should have made them. The library isn't told whether it did.
+- A change of limits leaves those of every earlier day as they were.
 - Nothing is planned or recorded before the claim, twice for one date, or after the final pay of a
   known leaver, which for one who has none means after the last day.
 - Each forecast pay that's still to come gives all that the limits allow, until the debt is cleared.
@@ -114,6 +119,7 @@ they're stated in terms of the case's own tables, pay and events. They're about 
 The proofs start from a case that has been read, and stop at the outcome and the text of its JSON.
 - Reading case files, the names in the JSON, the statement, the messages and the command itself.
 - That `work_out` accepts every valid case.
+- That a whole case, run again with a change of limits, has the same deductions before that change.
 - How the offset is divided among the parties.
 - Which of two lower deductions gives way first in a tie, and that none is listed as displaced twice.
 - That nothing panics. Sums and ranges that the compiler can't prove are checked at run time.

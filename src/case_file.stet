@@ -147,6 +147,12 @@ pub fn Case.work_out(self) -> Outcome
 }
 
 fn apply(edit progress: Recovery, event: Event, permitted: DeductionTable) {
+  claim if succeeds and permitted.gives(progress.policy) and event is :pay(paid) {
+    percent = (old progress).limits_for(paid.on).percent
+    progress.history.last() is some(done)
+      and permitted.permits(done, paid.net, paid.deductions, percent)
+  }
+
   match event {
     :pay(paid) =>
       progress.record_pay(permitted.ranked(paid.on, paid.net, paid.deductions), paid.recovered)

@@ -149,3 +149,19 @@ test "a recorded deduction that breaks its own day's limits is refused" {
     "at most 150.00 can be recovered from the pay of 2027-01-31, and not 205.00",
   )
 }
+
+test "changes whose dates don't rise, or whose figures are out of range, are refused" {
+  second = each(
+    `{"from": "2027-04-01", "percent": 5}`,
+    `{"from": "2027-03-31"}`,
+    `{"percent": 5}`,
+    `{"from": "2027-05-01", "protected": -1}`,
+    `{"from": "2027-05-01", "percent": 101}`,
+    `{"from": "2027-05-01", "final_percent": 101}`,
+    `{"from": "2027-05-01", "recovery_priority": 1}`,
+  )
+  expect case_with(`{"from": "2027-04-01", "protected": 1900}, ` + second) fails json.Error {
+    path,
+    ..,
+  } and path.starts_with("permitted_deductions.changes")
+}

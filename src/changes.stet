@@ -40,3 +40,43 @@ pub proof fn never_reaches_back(before: [Change], change: Change, after: [Change
 
   claim in_force(before + [change] + after, day) == in_force(before + after, day)
 }
+
+// Carries the figures forward once, so that a long schedule needn't read every change on every day.
+pub type Timeline { pub readonly changes: Changes, figures: List<Figures> }
+  claim @figures.size == @changes.size + 1
+    and every count, figures in @figures { figures == latest(@changes[..count]) }
+
+pub Timeline is Equal
+
+pub fn Timeline.new(changes: Changes) -> Timeline {
+  claim result.changes == changes
+
+  var figures: List<Figures> = [Figures {}]
+  for at, change in changes {
+    invariant figures.size == at + 1
+    invariant every count in 0..=at { figures[count] == latest(changes[..count]) }
+
+    before = figures[at]
+    figures.push(Figures {
+      protected: change.protected else before.protected,
+      percent: change.percent else before.percent,
+      final_percent: change.final_percent else before.final_percent,
+    })
+  }
+
+  Timeline { changes, figures }
+}
+
+pub fn Timeline.on(self, day: Date) -> Figures {
+  claim result == in_force(@changes, day)
+
+  begun = @changes.partition_point(change => change.from <= day)
+  prove @changes.filter(change => change.from <= day) == @changes[..begun] by {
+    prove @changes == @changes[..begun] + @changes[begun..]
+    filter_join(@changes[..begun], @changes[begun..], change => change.from <= day)
+    filter_all(@changes[..begun], change => change.from <= day)
+    filter_none(@changes[begun..], change => change.from <= day)
+  }
+
+  @figures[begun]
+}

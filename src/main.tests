@@ -69,6 +69,11 @@ test "a case that's refused exits with 1, and says why" with scenarios {
     (`"paid": 200`, `"paid": 1000000000000`, "the amounts add up to more than 1,000,000,000,000"),
     (`"savings": 3`, `"gym": 3`, `event 1: the deduction "savings" has no priority in the table`),
     (`"percent": 10,`, `"percent": 101,`, `"permitted_deductions.percent": must be 0 to 100`),
+    (
+      `"percent": 10,`,
+      `"percent": 10, "changes": [{"from": "2027-04-01"}, {"from": "2027-04-01"}],`,
+      `"permitted_deductions.changes": must have strictly rising dates`,
+    ),
   )
   with_tool(() => {
     expect run_command("", input: allowance_json.replace(from, to))

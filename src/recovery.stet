@@ -3,7 +3,7 @@ pub module
 
 import time { Date }
 import ./assessment { Assessment }
-import ./changes { Changes }
+import ./changes { Changes, Timeline }
 import ./deductions { Installment, Limits, Pay }
 import ./findings { Party }
 import ./ledger { Ledger, Settlement }
@@ -25,7 +25,10 @@ pub type Recovery {
   pub readonly ledger: Ledger,
   pub readonly history: List<Installment> = [],  // the pay days that were recorded, in order
   pub readonly leaving: Leaving? = none,
+  timeline: Timeline,
 }
+  claim @timeline.changes == @policy.changes
+
   // No event changes the overpayment, the limits or the day of the claim.
   claim every method {
     @ledger.overpaid == old @ledger.overpaid
@@ -37,6 +40,8 @@ pub type Recovery {
   claim every at, done in @history {
     @claimed_on <= done.on and every earlier in 0..at { @history[earlier].on < done.on }
   }
+
+pub Recovery is Equal
 
 pub data Schedule {
   installments: List<Installment>,  // one for each pay day, until the debt is cleared
@@ -106,7 +111,8 @@ pub fn Recovery.new(assessed: Assessment, policy: Policy) -> Recovery {
   claim result.ledger == Ledger.new(assessed) and result.claimed_on == assessed.claimed_on
   claim result.history.size == 0 and result.leaving is none
 
-  Recovery { claimed_on: assessed.claimed_on, policy, ledger: Ledger.new(assessed) }
+  timeline = Timeline.new(policy.changes)
+  Recovery { claimed_on: assessed.claimed_on, policy, ledger: Ledger.new(assessed), timeline }
 }
 
 // What the employee still owes.
@@ -183,21 +189,21 @@ pub fn Recovery.schedule(self, forecast: [Pay]) -> Schedule fails PayError | mon
     invariant every planned in installments { at > 0 and planned.on <= forecast[at - 1].on }
     invariant every i in 0..at {
       if @is_usual_pay_day(forecast[i].on) and @is_still_paid_on(forecast[i].on) {
-        takes_most(installments, forecast[i], @policy.limits)
+        takes_most(installments, forecast[i], @limits_for(forecast[i].on))
           or (remainder == 0 and every planned in installments { planned.on <= forecast[i].on })
       }
     }
 
     if at > 0 and pay.on <= forecast[at - 1].on { fail PayError.out_of_order(pay.on) }
     if remainder > 0 and @is_usual_pay_day(pay.on) and @lateness(pay.on) is none {
-      installment = deductions.deduct(pay, @policy.limits, remainder)
+      installment = deductions.deduct(pay, @limits_on(pay.on), remainder)
       remainder -= installment.recovery
       installments.push(installment)
     }
   }
 
   if remainder > 0 and @final_pay() is some(pay) and @lateness(pay.on) is none {
-    installment = deductions.deduct(pay, @final_limits(), remainder)
+    installment = deductions.deduct(pay, @limits_on(pay.on), remainder)
     remainder -= installment.recovery
     installments.push(installment)
   }
@@ -278,7 +284,7 @@ fn Recovery.lateness(self, on: Date) -> PayError? {
   none
 }
 
-fn Recovery.final_pay(self) -> Pay? { try (try @leaving).final_pay }
+fn Recovery.final_pay(self) -> read Pay? { try (try @leaving).final_pay }
 
 // A leaver's forecast ends with their last day, and the final pay replaces what follows it.
 fn Recovery.is_usual_pay_day(self, on: Date) -> Bool {
@@ -288,17 +294,22 @@ fn Recovery.is_usual_pay_day(self, on: Date) -> Bool {
 }
 
 fn Recovery.limits_on(self, on: Date) -> Limits {
-  claim result == @policy.limits or (@final_pay()?.on == on and result == @final_limits())
+  claim result == @limits_for(on)
 
-  if @final_pay()?.on == on { @final_limits() } else { @policy.limits }
-}
-
-fn Recovery.final_limits(self) -> Limits {
   // Leaving doesn't weaken the protected amount, or any other deduction's rank.
-  claim result.protected == @policy.limits.protected and result.priority == @policy.limits.priority
-  claim result.percent == @policy.limits.percent or @policy.final_percent == result.percent
+  claim result.priority == @policy.limits.priority
+    and result.protected
+      == (changes.in_force(@policy.changes, on).protected else @policy.limits.protected)
 
-  Limits { ..@policy.limits, percent: @policy.final_percent else @policy.limits.percent }
+  top = @policy.limits
+  changed = @timeline.on(on)
+  usual_percent = changed.percent else top.percent
+  final_percent = changed.final_percent else @policy.final_percent else usual_percent
+  Limits {
+    protected: changed.protected else top.protected,
+    percent: if @final_pay()?.on == on { final_percent } else { usual_percent },
+    priority: top.priority,
+  }
 }
 
 fn Recovery.next_step(self, remainder: Money) -> NextStep {

@@ -1,11 +1,12 @@
+import ./changes { Change }
 import ./samples { day, overpaid_slip, sample_tables }
 
 // The employee owes 456.00, and can spare 200.00 of each 2,000.00.
-fn sample_recovery(final_percent: Percent? = 50) -> Recovery {
+fn sample_recovery(final_percent: Percent? = 50, changes: Changes = []) -> Recovery {
   given = ["2026-10-31", "2026-11-30", "2026-12-31"].map(date => overpaid_slip(date))
   assessed = assessment.assess(given, sample_tables(), day("2027-01-08"))
   limits = Limits { protected: 1500, percent: 10, priority: 5 }
-  Recovery.new(assessed, Policy { limits, final_percent, write_off_up_to: 25 })
+  Recovery.new(assessed, Policy { limits, final_percent, write_off_up_to: 25, changes })
 }
 
 fn pay(on: Str, net: Money = 2000) -> Pay { Pay { on: day(on), net } }
@@ -126,4 +127,31 @@ test "pay between the last day and the final pay isn't planned, but can be recor
   expect recovery.record_pay(pay("2027-01-31"), 201) fails PayError.too_much(_, 201, 200)
   recovery.record_pay(pay("2027-01-31"), 200)
   expect recovery.schedule(forecast()).summary() == ["2027-02-15 256.00"]
+}
+
+test "what a change leaves out carries on" {
+  recovery = sample_recovery(changes: [
+    Change { from: day("2027-02-01"), percent: 5 },
+    Change { from: day("2027-03-01") },
+    Change { from: day("2027-04-30"), protected: 0 },
+  ])
+  expect recovery.schedule(forecast()).installments.map(each => each.recovery)
+    == [200, 100, 100, 56]
+  expect recovery.schedule([pay("2027-04-29", 900), pay("2027-04-30", 900)]).summary()
+    == ["2027-04-29 0.00", "2027-04-30 45.00"]
+}
+
+fn from_final_pay(final_percent: Percent?, change: Change) -> Money {
+  var recovery = sample_recovery(final_percent, [change])
+  recovery.leave(Leaving { last_day: day("2027-02-15"), final_pay: pay("2027-02-28") })
+  recovery.schedule([]).installments[0].recovery
+}
+
+test "a final pay has the final percentage of its day, or else that day's usual one" {
+  from = day("2027-02-28")
+  expect from_final_pay(none, Change { from, percent: 5 }) == 100
+  expect from_final_pay(15, Change { from, percent: 5 }) == 300
+  expect from_final_pay(15, Change { from, final_percent: 0 }) == 0
+  expect from_final_pay(15, Change { from, protected: 1950 }) == 50
+  expect from_final_pay(none, Change { from: day("2027-03-01"), final_percent: 20 }) == 200
 }
