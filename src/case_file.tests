@@ -165,3 +165,30 @@ test "changes whose dates don't rise, or whose figures are out of range, are ref
     ..,
   } and path.starts_with("permitted_deductions.changes")
 }
+
+test "month-end pay from February isn't planned again beside the final pay" {
+  case = case_with(
+    "",
+    `{"on": "2027-02-28", "times": 12, "interval": "month_end", "net": 2480}`,
+    `{"type": "leaving", "last_day": "2027-03-31", "final_pay": {"on": "2027-03-31", "net": 2480}}`,
+  )
+  expect case.work_out().schedule.installments.map(each => "{each.on}")
+    == ["2027-02-28", "2027-03-31"]
+}
+
+test "a leaver's month-end pay meets several changes of limits" {
+  schedule = case_with(
+    `{"from": "2027-03-01", "percent": 20}, {"from": "2027-04-01", "protected": 1900}, `
+      + `{"from": "2027-05-01", "final_percent": 50}`,
+    `{"on": "2027-02-28", "times": 12, "interval": "month_end", "net": 2480, `
+      + `"deductions": {"savings": 150}}`,
+    `{"type": "leaving", "last_day": "2027-04-30", `
+      + `"final_pay": {"on": "2027-04-30", "net": 2480, "deductions": {"savings": 150}}}`,
+  ).work_out().schedule
+  expect summary(schedule.installments) == [
+    "2027-02-28 takes 248.00, leaves 2082.00",
+    "2027-03-31 takes 496.00, leaves 1834.00",
+    "2027-04-30 takes 496.00, leaves 1900.00",
+  ]
+  expect schedule.remainder == 280 and schedule.next_step == :invoice
+}
