@@ -192,3 +192,30 @@ test "a leaver's month-end pay meets several changes of limits" {
   ]
   expect schedule.remainder == 280 and schedule.next_step == :invoice
 }
+
+type LateDay = Int where 27 <= it <= 31
+type FewMonths = Int where 1 <= it <= 15
+
+test "month-end pay is planned once a month up to the final pay, wherever it starts" (
+  months_ahead: u8,
+  day_of_month: LateDay,
+  months_worked: FewMonths,
+) {
+  month = day("2027-01-01").plus_months(months_ahead) else panic("it's in range")
+  first = month.with_day(day_of_month)
+  days = first.through(first.plus_days(500) else panic("it's in range"))
+  month_ends = days.filter(on => on.plus_days(1)?.day == 1)
+  run = `{"on": "DAY", "times": 15, "interval": "month_end", "net": 1801}`.replace("DAY", "{first}")
+  if first != month_ends[0] {
+    expect case_with("", run) fails json.Error { reason, .. } and reason.contains("month_end")
+    return
+  }
+
+  notice =
+    `{"type": "leaving", "last_day": "DAY", "final_pay": {"on": "DAY", "net": 1801}}`.replace(
+      "DAY",
+      "{month_ends[months_worked - 1]}",
+    )
+  planned = case_with("", run, notice).work_out().schedule.installments
+  expect planned.map(each => each.on) == month_ends[..months_worked]
+}
