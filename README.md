@@ -60,8 +60,9 @@ Amounts have two decimal places, and percentages four. A name in *italics* may b
   `name`, the gross that was `paid`, the `correct` gross, and a *`treatment`* of `ordinary`,
   `not_pensionable` or `tax_free`.
 - *`future_pay`*, in date order: each has `on`, `net` (after tax and pension) and *`deductions`* by kind.
-  It repeats *`times`* times, at an *`interval`* of `week`, `two_weeks`, `four_weeks` or `month` (the
-  default). A monthly run keeps the day of `on`, so for pay at each month's end, start it on a 31st.
+  It repeats *`times`* times, at an *`interval`* of `week`, `two_weeks`, `four_weeks`, `month` (the
+  default) or `month_end`. `month` keeps the day of `on`. `month_end` falls on each month's last day,
+  and is refused unless `on` is one.
   Days before the claim are skipped. For a leaver, forecast all pay up to the last day, since whatever
   the forecast doesn't cover is invoiced or proposed as a write-off.
 - *`events`*, in the order that they happened. Add one and run the case again to revise the schedule.

@@ -39,7 +39,7 @@ pub data DeductionTable {
 // Amounts by kind of deduction.
 pub type Deductions = Map<Text, Money>
 
-pub type Interval = week | two_weeks | four_weeks | month
+pub type Interval = week | two_weeks | four_weeks | month | month_end
 pub type Times = Int where it >= 1
 
 // The same pay on `times` pay days, of which `on` is the first.
@@ -50,6 +50,8 @@ pub data PayRun {
   interval: Interval = :month,
   times: Times = 1,
 }
+  where interval != :month_end or on == on.with_day(31),
+    "month_end must start on a month's last day"
 
 pub type Event = pay(PayEvent) | received(Settled) | written_off(Settled) | leaving(LeavingEvent)
 
@@ -195,6 +197,7 @@ fn PayRun.pay_day(self, count: Int) -> Date? {
     :two_weeks => @on.plus_days(14 * count)
     :four_weeks => @on.plus_days(28 * count)
     :month => @on.plus_months(count)
+    :month_end => @on.plus_months(count)?.with_day(31)
   }
 }
 

@@ -51,13 +51,15 @@ test "the recovery loses a tie with a deduction in the table" {
   expect first.recovery == 230 and first.displaced == [] and first.take_home == 1800
 }
 
-fn pay_days(interval: Interval) -> List<Text> {
-  run = PayRun { on: day("2027-01-31"), net: 1, interval, times: 3 }
+fn pay_days(interval: Interval, first: Str = "2027-01-31") -> List<Text> {
+  run = PayRun { on: day(first), net: 1, interval, times: 3 }
   forecast([run], sample_case().permitted_deductions).map(pay => "{pay.on}")
 }
 
 test "future pay repeats at its interval" {
   expect pay_days(:month) == ["2027-01-31", "2027-02-28", "2027-03-31"]
+  expect pay_days(:month, "2027-02-28") == ["2027-02-28", "2027-03-28", "2027-04-28"]
+  expect pay_days(:month_end, "2028-02-29") == ["2028-02-29", "2028-03-31", "2028-04-30"]
   expect pay_days(:week) == ["2027-01-31", "2027-02-07", "2027-02-14"]
   expect pay_days(:two_weeks) == ["2027-01-31", "2027-02-14", "2027-02-28"]
   expect pay_days(:four_weeks) == ["2027-01-31", "2027-02-28", "2027-03-28"]

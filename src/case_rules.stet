@@ -123,12 +123,13 @@ spec fn PayRun.includes(self, on: Date) -> Bool {
 
 spec fn PayRun.is_pay_day(self, count: Int, on: Date) -> Bool {
   days = on.day_number() - @on.day_number()
+  months = (on.year - @on.year) * 12 + on.month - @on.month
   match @interval {
     :week => days == 7 * count
     :two_weeks => days == 14 * count
     :four_weeks => days == 28 * count
-    :month =>
-      on.year * 12 + on.month == @on.year * 12 + @on.month + count and on == on.with_day(@on.day)
+    :month => months == count and on == on.with_day(@on.day)
+    :month_end => months == count and Date.of(on.year, on.month, on.day + 1) is none
   }
 }
 

@@ -66,6 +66,11 @@ test "a case that's refused exits with 1, and says why" with scenarios {
       "event 2: the pay of 2027-01-31 is later than the leaver's last",
     ),
     (`"times": 12`, `"times": 100000`, "the pay that starts on 2027-01-31 runs past the year 9999"),
+    (
+      `"future_pay": [`,
+      `"future_pay": [{"on": "2028-02-28", "times": 2, "interval": "month_end", "net": 2480},`,
+      `"future_pay[0]": month_end must start on a month's last day`,
+    ),
     (`"paid": 200`, `"paid": 1000000000000`, "the amounts add up to more than 1,000,000,000,000"),
     (`"savings": 3`, `"gym": 3`, `event 1: the deduction "savings" has no priority in the table`),
     (`"percent": 10,`, `"percent": 101,`, `"permitted_deductions.percent": must be 0 to 100`),
