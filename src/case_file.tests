@@ -221,3 +221,17 @@ test "month-end pay is planned once a month up to the final pay, wherever it sta
   planned = case_with("", run, notice).work_out().schedule.installments
   expect planned.map(each => each.on) == month_ends[..months_worked]
 }
+
+test "a tax year, used or not, is refused just if it closes before its last day" (days_after: i16) {
+  year = each(2025, 2026, 2027)
+  unused = `{"from": "2027-01-01", "to": "2027-12-31", "open_until": "2028-03-31", "tax": []}`
+  open_until = day("{year}-12-31").plus_days(days_after) else panic("it's in range")
+  source = allowance_json
+    .replace("5}]}\n", "5}]}, {unused}\n")
+    .replace(`"open_until": "` + "{year + 1}-03-31", `"open_until": "` + "{open_until}")
+  if days_after < 0 {
+    expect Case.parse(source) fails json.Error { reason, .. } and reason.contains("open_until")
+  } else {
+    expect Case.parse(source).tables.tax_years[year - 2025].open_until == open_until
+  }
+}
