@@ -1,9 +1,7 @@
 # Notes
 
 ## Open questions
-10. **Can a tax year close before it ends?** Any `open_until` is accepted, which lets an employer say
-    that tax is never reversed. But a mistyped year then writes the tax off, or on a gross basis asks
-    the employee for it, and the statement says only "tax closed". It could be refused instead.
+None.
 
 ## Rules that must always hold
 1. A recovery deduction never takes my pay below the protected amount.

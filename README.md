@@ -40,7 +40,8 @@ Amounts have two decimal places, and percentages four. A name in *italics* may b
 - `tables`
   - `tax_years`: each has `from`, `to`, `open_until` (the last day for a correction), and bands for
     `tax` and *`pension`*. A band takes `percent` of one period's pay from `above` up to the next band.
-    If the bands changed in a year, list each part.
+    If the bands changed in a year, list each part. A year whose `open_until` is before its `to` is
+    refused, even if no slip uses it.
   - `claim_months`, `pension_refund_months`: how long pay can be claimed back, and a contribution
     refunded.
   - *`closed_tax_basis`*, *`closed_pension_basis`*: what can't be reversed is written off (`net`, the

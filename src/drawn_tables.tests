@@ -73,7 +73,16 @@ type Law {
 type Tolerance = Int where 0 <= it <= 6
 type Drift = Int where -4 <= it <= 4
 
-fn Law.year_list(self) -> List<Year> { [@years.0, @years.1, @years.2] }
+// A year that closes before it ends would be refused, so it stays open until its last day.
+fn Law.year_list(self) -> List<Year> {
+  var years: List<Year> = [@years.0, @years.1, @years.2]
+  for at, edit year in years {
+    end = When { month: 2 * at + 1, day: 31 }
+    if year.open_until.place() < end.place() { year.open_until = end }
+  }
+
+  years
+}
 
 fn Law.as_tables(self) -> Tables {
   var tax_years = List<TaxYear>()

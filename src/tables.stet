@@ -17,7 +17,9 @@ pub data TaxYear {
   open_until: Date,  // the last day on which the tax office takes a correction
   tax: Bands,
   pension: Bands = [],
-} where from <= to, "a tax year can't end before it starts"
+}
+  where from <= to, "a tax year can't end before it starts",
+    to <= open_until, "open_until can't be before the tax year's end"
 
 pub type TaxYears = List<TaxYear>
   where (every i in 1..it.size { it[i - 1].to < it[i].from }), "must be in order, with no overlap"
