@@ -1,5 +1,5 @@
 #!/usr/bin/env python3
-"""Runs the built program on 100,000 slips, and on weekly pay up to the end of the calendar."""
+"""Runs the built program on 100,000 slips, and on pay and changes up to the calendar's end."""
 import datetime
 import json
 import os
@@ -14,7 +14,7 @@ lines = [
     {"name": "allowance", "paid": 200, "correct": 0},
 ]
 days = [claimed_on - datetime.timedelta(n) for n in range(SLIPS)]
-case = json.dumps({
+case = {
     "claimed_on": str(claimed_on),
     "tables": {
         "claim_months": 12_000,
@@ -44,12 +44,12 @@ case = json.dumps({
         "net": 610,
         "deductions": {"support": 100, "savings": 5},
     }],
-})
+}
 
 
 def run(*options):
     command = [os.environ["PROGRAM"], *options]
-    return subprocess.run(command, input=case, stdout=subprocess.PIPE, text=True, check=True).stdout
+    return subprocess.check_output(command, input=json.dumps(case), text=True)
 
 
 remainder = SLIPS * 152 - weeks * 10
@@ -58,3 +58,15 @@ assert report["overpaid"] == sum(report["balance"].values()) == SLIPS * 200
 assert len(report["schedule"]["installments"]) == weeks
 assert report["schedule"]["remainder"] == remainder
 assert run().endswith(f"{remainder:,}.00 is left to recover from pay that isn't forecast yet.\n")
+
+# The limits change on every pay day, and the first change's protected amount carries on to the last.
+changes = [{"from": str(claimed_on + datetime.timedelta(weeks=n))} for n in range(weeks)]
+changes[0]["protected"] = 503
+case["permitted_deductions"]["changes"] = changes
+assert json.loads(run("--json"))["schedule"]["remainder"] == SLIPS * 152 - weeks * 7
+
+months = (9999 - 2026) * 12
+case["future_pay"][0].update(on="2027-01-31", interval="month_end", times=months)
+schedule = json.loads(run("--json"))["schedule"]
+assert schedule["installments"][-1]["on"] == "9999-12-31"
+assert schedule["remainder"] == SLIPS * 152 - months * 7
