@@ -33,6 +33,9 @@ becomes `import payroll/recovery/slips`. The library reads no files and no clock
 | `recovery.leave(leaving)` | record a last day and a final pay |
 | `Case.parse(json).work_out()` | do all of that from a case file |
 
+The rules on the dates of tax years, changes and month-end runs are in their types. `Case.parse` refuses
+a file that breaks one, and building such a value in code panics.
+
 ## A case file
 Amounts have two decimal places, and percentages four. A name in *italics* may be left out.
 
@@ -125,10 +128,11 @@ The proofs start from a case that has been read, and stop at the outcome and the
 - How the offset is divided among the parties.
 - Which of two lower deductions gives way first in a tie, and that none is listed as displaced twice.
 - That nothing panics. Sums and ranges that the compiler can't prove are checked at run time.
-- Speed. A case with 100,000 slips and 400,000 pay days takes about a second. Memory grows with the
-  number of forecast days times their deductions, even after the debt is cleared.
+- Speed. A case with 100,000 slips and 400,000 pay days takes about a second, even if the limits
+  change on each. Memory grows with the number of forecast days times their deductions, even after the
+  debt is cleared.
 
 Slow, plain models check the assessment on drawn bands, dates and tolerances, and whole cases and their
-statements on drawn ranks, pay and events.
+statements on drawn ranks, changes of limits, pay and events.
 
-[NOTES.md](NOTES.md) has the open questions and the smaller rules.
+[NOTES.md](NOTES.md) has the rules that must always hold, and the smaller ones.
