@@ -189,7 +189,6 @@ pub proof fn shorter_limit_never_asks_more(
     }
   }
 
-  prove every day: Date { shorter.year_of(day) == rules.year_of(day) }
   prove every standing in [Standing.claimable, :closed] {
     total_surplus(all_slips, party, standing, shorter, claimed_on)
       <= total_surplus(all_slips, party, standing, rules, claimed_on)

@@ -72,8 +72,6 @@ pub fn Timeline.on(self, day: Date) -> Figures {
 
   begun = @changes.partition_point(change => change.from <= day)
   prove @changes.filter(change => change.from <= day) == @changes[..begun] by {
-    prove @changes == @changes[..begun] + @changes[begun..]
-    filter_join(@changes[..begun], @changes[begun..], change => change.from <= day)
     filter_all(@changes[..begun], change => change.from <= day)
     filter_none(@changes[begun..], change => change.from <= day)
   }
