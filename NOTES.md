@@ -15,6 +15,11 @@ None.
 8. Every deduction, planned or recorded, keeps to the protected amount and the percentage in force on
    its own day.
 9. A change of limits never alters or refuses a deduction from before it.
+10. Apart from my final pay, no deduction is more than I agreed for its day, and no agreement lets more
+    be taken than the limits allow.
+11. What I dispute is never deducted, invoiced, collected or written off before a ruling.
+12. The planned deductions, the remainder and what's disputed add up to what I owe, and any dues add up
+    to the remainder.
 
 ## Other rules
 The brief names no country, so the law comes in through the employer's tables.
@@ -58,12 +63,24 @@ The brief names no country, so the law comes in through the employer's tables.
   notice replaces an earlier one, and no notice undoes pay that's already recorded.
 - Pay between a leaver's last day and the final pay isn't planned, since the final pay may replace it.
   If it's really paid, it can be recorded under the usual percentage. Until then, what it would cover
-  is proposed for an invoice or a write-off.
+  is part of the remainder.
 - If a later notice names another final pay after the first was recorded, the final percentage applies
-  to that one too. The protected amount holds on both.
+  to that one too, and no agreement limits it. The protected amount holds on both.
 - A notice is refused if its final pay is before the claim, or isn't after the last recorded pay. For
   someone who has had their final pay, give the last day alone.
 - A leaver's small remainder is only proposed as a write-off. It's outstanding until one is recorded.
+- An agreement may start before the claim, if no pay is recorded yet. What the limits cut from an
+  installment isn't caught up later.
+- Only the pay that a leaver's latest notice names as final is free of agreements. With no `final_pay`,
+  they hold up to the last day.
+- The schedule stops once all that's undisputed is planned, so no pay day is listed for disputed money.
+- A dispute of 0 and a ruling that decides nothing are accepted, and change nothing. A dispute doesn't
+  hold back what the tax office or the pension fund owes.
+- A later repayment plan starts afresh: what was received before it pays none of its dues. A recorded
+  deduction or a write-off pays no due either, and shortens the plan from its end.
+- A due stays listed until it's paid, whatever its date. Dues may fall before a leaver's last pay.
+- Only a due that would be listed can be past the year 9999, so a plan that was replaced, or that has
+  no remainder to collect, refuses no case. The refusal names the latest plan's event.
 - No amount may be above 1,000,000,000,000. Nor may a slip's gross, a day's deductions, or the total
   overpaid or underpaid.
 - A deduction with no priority is refused, and so is a name in the case file that isn't known.
