@@ -5,6 +5,7 @@ part case_rules, case_proofs
 
 import json { Json }
 import time { Date }
+import ./agreements { Agreement }
 import ./assessment { Assessment }
 import ./changes { Changes }
 import ./deductions { Deduction, Installment, Limits, Pay }
@@ -53,7 +54,12 @@ pub data PayRun {
   where interval != :month_end or on == on.with_day(31),
     "month_end must start on a month's last day"
 
-pub type Event = pay(PayEvent) | received(Settled) | written_off(Settled) | leaving(LeavingEvent)
+pub type Event =
+  | pay(PayEvent)
+  | received(Settled)
+  | written_off(Settled)
+  | leaving(LeavingEvent)
+  | agreement(Agreement)
 
 pub Event is Json { tag = :member("type") }
 
@@ -113,14 +119,20 @@ pub fn Case.work_out(self) -> Outcome
     every planned in result.schedule.installments { @allows(planned) }
   }
 
+  // Apart from a final pay, none is more than the case's agreements give for its day.
+  claim if succeeds {
+    every planned in result.schedule.installments { is_as_agreed(planned, @events) }
+  }
+
   // The plan is that of the recovery after all the events, so `schedule`'s claims hold of it too.
   claim if succeeds {
     result.schedule == result.recovery.schedule(forecast(@future_pay, @permitted_deductions))
       and result.recovery.claimed_on == @claimed_on
       and is_read_from(result.recovery.leaving, last_notice(@events), @permitted_deductions)
+      and result.recovery.agreed.given == agreements_in(@events)
   }
 
-  // The recorded deductions are those of the pay events, and the table permits each of them.
+  // The recorded deductions are those of the pay events, and each was permitted and agreed.
   claim if succeeds {
     records(result.recovery.history, @events, @permitted_deductions)
   }
@@ -132,6 +144,7 @@ pub fn Case.work_out(self) -> Outcome
     invariant progress.ledger.overpaid == assessed.overpaid
     invariant is_booked(progress.ledger, assessed, @events[..index])
     invariant is_read_from(progress.leaving, last_notice(@events[..index]), permitted)
+    invariant progress.agreed.given == agreements_in(@events[..index])
     invariant records(progress.history, @events[..index], permitted)
 
     apply(edit progress, event, permitted) catch e {
@@ -164,6 +177,7 @@ fn apply(edit progress: Recovery, event: Event, permitted: DeductionTable) {
       final_pay = notice.final_pay.map(pay => permitted.ranked(pay.on, pay.net, pay.deductions))
       progress.leave(Leaving { last_day: notice.last_day, final_pay })
     }
+    :agreement(agreement) => progress.agree(agreement)
   }
 }
 

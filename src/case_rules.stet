@@ -93,6 +93,20 @@ spec fn last_notice(events: [Event]) -> LeavingEvent? {
   if event is :leaving(notice) { notice } else { last_notice(events[..events.size - 1]) }
 }
 
+spec fn agreements_in(events: [Event]) -> [Agreement] {
+  events.filter_map(event => if event is :agreement(agreement) { agreement } else { none })
+}
+
+// Whether this is from the final pay, or else keeps to the agreement that applies on its day.
+spec fn is_as_agreed(taken: Installment, events: [Event]) -> Bool {
+  if last_notice(events) is some(notice) and notice.final_pay is some(pay) and pay.on == taken.on {
+    return true
+  }
+
+  installment = agreements.agreed_for(agreements_in(events), taken.on) else return true
+  taken.recovery <= installment
+}
+
 // A leaver's pay ends with the final pay, or on the last day if there's none.
 spec fn is_payable(on: Date, notice: LeavingEvent?) -> Bool {
   leaving = notice else return true
@@ -133,16 +147,22 @@ spec fn PayRun.is_pay_day(self, count: Int, on: Date) -> Bool {
   }
 }
 
-// Whether `history` has one installment for each pay event, in order, under the notice of the time.
+// Whether `history` has one installment for each pay event, in order, under the notice and the
+// agreements of the time, and no later agreement covers it.
 spec fn records(history: [Installment], events: [Event], permitted: DeductionTable) -> Bool {
   event = events.last() else return history.size == 0
   earlier = events[..events.size - 1]
+  if event is :agreement(agreement) and any done in history { agreement.covers(done.on) } {
+    return false
+  }
+
   :pay(paid) = event else return records(history, earlier, permitted)
   done = history.last() else return false
   notice = last_notice(earlier)
   done.on == paid.on
     and done.recovery == paid.recovered
     and is_payable(paid.on, notice)
+    and is_as_agreed(done, earlier)
     and permitted.permits(done, paid.net, paid.deductions, permitted.percent_on(paid.on, notice))
     and records(history[..history.size - 1], earlier, permitted)
 }

@@ -2,6 +2,7 @@
 // weeks from the claim, and shares none of the library's code.
 import json
 import time { Date }
+import ./agreements { Agreement }
 import ./case_file {
   Case, CaseError, DeductionTable, Deductions, Event, FinalPay, LeavingEvent, PayEvent, PayRun,
   Settled,
@@ -97,11 +98,14 @@ fn Wage.deductions(self) -> Deductions {
 
 type Notice { last_week: Week, final_pay: (Week, Wage)? }
 
+type Deal { from: Week, until: Week?, installment: Small }
+
 type Step =
   | pay(week: Week, wage: Wage, amount: Small)
   | receive(party: Party, amount: Small)
   | write_off(party: Party, amount: Small)
   | leave(Notice)
+  | agree(Deal)
 
 type Steps = List<Step> where it.size <= 12
 type Wages = List<Wage> where it.size <= 9
@@ -121,6 +125,11 @@ fn Step.as_event(self) -> Event {
       final_pay: notice.final_pay.map(((week, wage)) => {
         FinalPay { on: date_of(week), net: cents(wage.net), deductions: wage.deductions() }
       }),
+    })
+    :agree(deal) => :agreement(Agreement {
+      from: date_of(deal.from),
+      installment: cents(deal.installment),
+      until: deal.until.map(week => date_of(week)),
     })
   }
 }
@@ -148,6 +157,7 @@ type Model {
   first_open_week: Int = 0,
   notice: Notice? = none,
   history: List<Payday> = [],
+  agreed: Map<Int, Int> = Map(),  // the installment of each week that has one
 }
 
 fn Model.final_pay(self) -> (Week, Wage)? { try (try @notice).final_pay }
@@ -164,6 +174,7 @@ fn Model.deduct(self, week: Int, wage: Wage, wanted: Int) -> Payday {
   }
 
   while recovery < wanted and recovery < spare and (recovery + 1) * 100 <= wage.net * percent {
+    if not is_final and @agreed.get(week) == recovery { break }
     recovery += 1
   }
 
@@ -202,6 +213,11 @@ fn Model.accepts(edit self, step: Step) -> Bool {
     :leave(notice) => {
       if notice.final_pay is some((week, _)) and week < @first_open_week { return false }
       @notice = notice
+    }
+    :agree(deal) => {
+      until = deal.until else 8
+      if until < deal.from or @history.any(paid => paid.on >= date_of(deal.from)) { return false }
+      for week in deal.from..=until { @agreed[week] = deal.installment }
     }
   }
 

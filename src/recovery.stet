@@ -1,13 +1,16 @@
 // A recovery in progress: what has happened so far, and the schedule for the rest.
 pub module
 
+part recovery_terms
+
 import time { Date }
+import ./agreements { Agreement, Agreements }
 import ./assessment { Assessment }
 import ./changes { Changes, Timeline }
 import ./deductions { Installment, Limits, Pay }
 import ./findings { Party }
 import ./ledger { Ledger, Settlement }
-import ./money { Money, Percent }
+import ./money { Amount, Money, Percent }
 
 pub data Policy {
   limits: Limits,
@@ -25,6 +28,7 @@ pub type Recovery {
   pub readonly ledger: Ledger,
   pub readonly history: List<Installment> = [],  // the pay days that were recorded, in order
   pub readonly leaving: Leaving? = none,
+  pub readonly agreed: Agreements = Agreements.new(),
   timeline: Timeline,
 }
   claim @timeline.changes == @policy.changes
@@ -97,6 +101,18 @@ pub spec fn Recovery.limits_for(self, on: Date) -> Limits {
   usual
 }
 
+// The installment that limits this day's deduction. None does on a leaver's final pay.
+pub spec fn Recovery.installment_for(self, on: Date) -> Money? {
+  is_final = @leaving is some(leaving) and leaving.final_pay is some(pay) and pay.on == on
+  if is_final { none } else { agreements.agreed_for(@agreed.given, on) }
+}
+
+// The most that both the limits and the agreements let be taken from this pay.
+pub spec fn Recovery.most_from(self, pay: Pay) -> Amount {
+  most = pay.most_recoverable(@limits_for(pay.on))
+  if @installment_for(pay.on) is some(installment) { min(most, installment) } else { most }
+}
+
 // Whether this is the leaver's final pay, or a forecast day that leaving hasn't canceled.
 pub spec fn Recovery.expects(self, pay: Pay, forecast: [Pay]) -> Bool {
   if not @is_still_paid_on(pay.on) { return false }
@@ -110,6 +126,7 @@ pub fn Recovery.new(assessed: Assessment, policy: Policy) -> Recovery {
   claim result.ledger.overpaid == assessed.overpaid and result.policy == policy
   claim result.ledger == Ledger.new(assessed) and result.claimed_on == assessed.claimed_on
   claim result.history.size == 0 and result.leaving is none
+  claim result.agreed.given.size == 0
 
   timeline = Timeline.new(policy.changes)
   Recovery { claimed_on: assessed.claimed_on, policy, ledger: Ledger.new(assessed), timeline }
@@ -118,9 +135,9 @@ pub fn Recovery.new(assessed: Assessment, policy: Policy) -> Recovery {
 // What the employee still owes.
 pub fn Recovery.owed(self) -> Money { @ledger.employee.outstanding }
 
-// Plans the deductions, each as large as the limits allow. `forecast` has to be in date order. Its
-// days that have passed, or that a leaver won't be paid on, are skipped, so the same forecast can
-// be used again after each event.
+// Plans the deductions, each as large as the limits and the agreements allow. `forecast` has to be
+// in date order. Its days that have passed, or that a leaver won't be paid on, are skipped, so the
+// same forecast can be used again after each event.
 pub fn Recovery.schedule(self, forecast: [Pay]) -> Schedule fails PayError | money.TooLarge {
   claim if succeeds {
     result.installments.sum(installment => installment.recovery) + result.remainder == @owed()
@@ -144,11 +161,16 @@ pub fn Recovery.schedule(self, forecast: [Pay]) -> Schedule fails PayError | mon
     }
   }
 
-  // Each such pay gives all that the limits allow, unless the debt is cleared by then.
+  // Apart from a final pay, none is more than was agreed for its day.
+  claim if succeeds {
+    every planned in result.installments { @is_as_agreed(planned) }
+  }
+
+  // Each such pay gives all that's allowed and agreed, unless the debt is cleared by then.
   claim if succeeds {
     every pay: Pay {
       if @expects(pay, forecast) {
-        takes_most(result.installments, pay, @limits_for(pay.on))
+        @takes_most(result.installments, pay)
           or (result.remainder == 0
             and every planned in result.installments { planned.on <= pay.on })
       }
@@ -180,6 +202,7 @@ pub fn Recovery.schedule(self, forecast: [Pay]) -> Schedule fails PayError | mon
   var installments = List<Installment>(), remainder = @owed()
   for at, pay in forecast {
     invariant every planned in installments { @is_usual_pay_day(planned.on) }
+    invariant every planned in installments { @is_as_agreed(planned) }
     invariant every planned in installments {
       any done in forecast {
         @expects(done, forecast) and planned.is_fair(done, @limits_for(done.on))
@@ -189,21 +212,21 @@ pub fn Recovery.schedule(self, forecast: [Pay]) -> Schedule fails PayError | mon
     invariant every planned in installments { at > 0 and planned.on <= forecast[at - 1].on }
     invariant every i in 0..at {
       if @is_usual_pay_day(forecast[i].on) and @is_still_paid_on(forecast[i].on) {
-        takes_most(installments, forecast[i], @limits_for(forecast[i].on))
+        @takes_most(installments, forecast[i])
           or (remainder == 0 and every planned in installments { planned.on <= forecast[i].on })
       }
     }
 
     if at > 0 and pay.on <= forecast[at - 1].on { fail PayError.out_of_order(pay.on) }
     if remainder > 0 and @is_usual_pay_day(pay.on) and @lateness(pay.on) is none {
-      installment = deductions.deduct(pay, @limits_on(pay.on), remainder)
+      installment = @deduct(pay, remainder)
       remainder -= installment.recovery
       installments.push(installment)
     }
   }
 
   if remainder > 0 and @final_pay() is some(pay) and @lateness(pay.on) is none {
-    installment = deductions.deduct(pay, @limits_on(pay.on), remainder)
+    installment = @deduct(pay, remainder)
     remainder -= installment.recovery
     installments.push(installment)
   }
@@ -211,18 +234,20 @@ pub fn Recovery.schedule(self, forecast: [Pay]) -> Schedule fails PayError | mon
   Schedule { installments, remainder, next_step: @next_step(remainder) }
 }
 
-spec fn takes_most(installments: [Installment], pay: Pay, limits: Limits) -> Bool {
-  any planned in installments {
-    planned.on == pay.on and planned.recovery == pay.most_recoverable(limits)
-  }
+spec fn Recovery.takes_most(self, installments: [Installment], pay: Pay) -> Bool {
+  any planned in installments { planned.on == pay.on and planned.recovery == @most_from(pay) }
+}
+
+spec fn Recovery.is_as_agreed(self, taken: Installment) -> Bool {
+  installment = @installment_for(taken.on) else return true
+  taken.recovery <= installment
 }
 
 // Records that the employee is leaving. A later call replaces this one.
 pub fn Recovery.leave(edit self, take leaving: Leaving) fails PayError {
   spec notice = old leaving
 
-  claim @ledger == old @ledger and @history == old @history
-  claim @leaving == if succeeds { notice } else { old @leaving }
+  claim self == if succeeds { Recovery { ..old self, leaving: notice } } else { old self }
   claim fails
     == (notice.final_pay is some(pay)
       and (pay.on < @claimed_on or any done in @history { pay.on <= done.on }))
@@ -232,7 +257,7 @@ pub fn Recovery.leave(edit self, take leaving: Leaving) fails PayError {
 }
 
 // Records that `amount` was recovered from this pay, which may differ from the forecast. The amount
-// may be less than the limits allow, but not more.
+// may be less than the limits and the agreements allow, but not more.
 pub fn Recovery.record_pay(edit self, pay: Pay, amount: Money)
     fails PayError | ledger.NotOwed | money.TooLarge {
   claim if fails { self == old self }
@@ -241,26 +266,27 @@ pub fn Recovery.record_pay(edit self, pay: Pay, amount: Money)
     @ledger.is_settlement_of(old @ledger, :employee, :recovered, amount)
   }
 
-  claim @leaving == old @leaving
+  claim self == Recovery { ..old self, ledger: @ledger, history: @history }
   claim if succeeds {
     @history.last() is some(last)
       and @history == old @history + [last]
       and last.recovery == amount
       and last.is_fair(pay, @limits_for(pay.on))
+      and @is_as_agreed(last)
   }
 
-  // It's accepted just when the pay is still to come, and the amount is both owed and allowed.
+  // It's accepted just when the pay is still to come, and the amount is owed, allowed and agreed.
   claim succeeds
     == ((old self).is_still_paid_on(pay.on)
       and pay.deducted() <= money.max_money
-      and amount <= min((old self).owed(), pay.most_recoverable(@limits_for(pay.on))))
+      and amount <= min((old self).owed(), @most_from(pay)))
 
   if @lateness(pay.on) is some(reason) { fail reason }
   if @leaving is some(leaving) and pay.on > (leaving.final_pay?.on else leaving.last_day) {
     fail PayError.after_leaving(pay.on)
   }
 
-  installment = deductions.deduct(pay, @limits_on(pay.on), min(amount, @owed()))
+  installment = @deduct(pay, min(amount, @owed()))
   if installment.recovery < amount { fail PayError.too_much(pay.on, amount, installment.recovery) }
   @ledger.settle(:employee, :recovered, amount)
   @history.push(installment)
@@ -272,7 +298,7 @@ pub fn Recovery.settle(edit self, party: Party, how: Settlement, amount: Money)
   claim fails == (amount > (old @ledger).balance(party).outstanding)
   claim if fails { self == old self }
   claim if succeeds { @ledger.is_settlement_of(old @ledger, party, how, amount) }
-  claim @history == old @history and @leaving == old @leaving
+  claim self == Recovery { ..old self, ledger: @ledger }
 
   @ledger.settle(party, how, amount)
 }
@@ -291,6 +317,19 @@ fn Recovery.is_usual_pay_day(self, on: Date) -> Bool {
   leaving = @leaving else return true
   if leaving.final_pay is some(pay) and on >= pay.on { return false }
   on <= leaving.last_day
+}
+
+// Recovers as much of `wanted` as the day's limits and its agreement allow.
+fn Recovery.deduct(self, pay: Pay, wanted: Money) -> Installment fails money.TooLarge {
+  claim fails == (pay.deducted() > money.max_money)
+  claim if succeeds {
+    result.is_fair(pay, @limits_for(pay.on)) and @is_as_agreed(result)
+  }
+
+  claim if succeeds { result.recovery == min(wanted, @most_from(pay)) }
+
+  installment: Money? = if @final_pay()?.on == pay.on { none } else { @agreed.on(pay.on) }
+  deductions.deduct(pay, @limits_on(pay.on), min(wanted, installment else wanted))
 }
 
 fn Recovery.limits_on(self, on: Date) -> Limits {

@@ -155,3 +155,21 @@ test "a final pay has the final percentage of its day, or else that day's usual 
   expect from_final_pay(15, Change { from, protected: 1950 }) == 50
   expect from_final_pay(none, Change { from: day("2027-03-01"), final_percent: 20 }) == 200
 }
+
+test "an agreement lets no more be taken than the limits allow" {
+  var recovery = sample_recovery()
+  recovery.agree(Agreement { from: day("2020-01-01"), installment: 400 })
+  expect recovery.schedule(forecast()) == sample_recovery().schedule(forecast())
+  expect recovery.record_pay(pay("2027-01-31"), 201) fails PayError.too_much(_, 201, 200)
+}
+
+test "a pause holds for all of a leaver's pay but the final one" {
+  pause = Agreement { from: day("2027-01-08"), installment: 0 }
+  var recovery = leaver("2027-02-28", none)
+  recovery.agree(pause)
+  expect recovery.schedule(forecast()).summary() == ["2027-01-31 0.00", "2027-02-28 0.00"]
+
+  recovery.leave(Leaving { last_day: day("2027-01-15"), final_pay: pay("2027-02-28") })
+  expect recovery.record_pay(pay("2027-01-31"), 0.01) fails PayError.too_much(_, 0.01, 0)
+  recovery.record_pay(pay("2027-02-28"), 456)
+}
