@@ -12,7 +12,7 @@ import ./deductions { Deduction, Installment, Limits, Pay }
 import ./findings { Party }
 import ./ledger { Ledger }
 import ./money { Money, Percent }
-import ./recovery { Leaving, PayError, Policy, Recovery, Schedule }
+import ./recovery { Leaving, PayError, Policy, Recovery, Ruling, Schedule }
 import ./slips { Slip }
 import ./tables { Tables }
 
@@ -60,11 +60,14 @@ pub type Event =
   | written_off(Settled)
   | leaving(LeavingEvent)
   | agreement(Agreement)
+  | dispute(Disputed)
+  | ruling(Ruling)
 
 pub Event is Json { tag = :member("type") }
 
 pub data PayEvent { on: Date, net: Money, deductions: Deductions = Map(), recovered: Money }
 pub data Settled { party: Party, amount: Money }
+pub data Disputed { amount: Money }
 pub data LeavingEvent { last_day: Date, final_pay: FinalPay? }
 pub data FinalPay { on: Date, net: Money, deductions: Deductions = Map() }
 
@@ -99,16 +102,23 @@ pub fn Case.work_out(self) -> Outcome
     result.recovery.ledger.overpaid == result.assessment.overpaid
   }
 
-  // Each receipt, write-off and deduction is booked once, as what it is, to the party that it
-  // names.
+  // Each receipt, write-off, waiver and deduction is booked once, as what it is, to the party that
+  // it names.
   claim if succeeds {
     is_booked(result.recovery.ledger, result.assessment, @events)
   }
 
-  // What's planned and what remains come to just what the employee still owes.
+  // What's planned, what remains and what's disputed come to just what the employee still owes.
   claim if succeeds {
-    result.schedule.installments.sum(planned => planned.recovery) + result.schedule.remainder
+    planned = result.schedule.installments.sum(installment => installment.recovery)
+    planned + result.schedule.remainder + result.schedule.disputed
       == result.recovery.ledger.employee.outstanding
+  }
+
+  // All that's disputed is held back until a ruling, and no event on the way took any of it.
+  claim if succeeds {
+    result.schedule.disputed.units == disputed_after(@events)
+      and every count in 0..=@events.size { spares_disputed(result.assessment, @events[..count]) }
   }
 
   // The recovery runs on the table's own limits, to the cent and to the rank.
@@ -145,6 +155,8 @@ pub fn Case.work_out(self) -> Outcome
     invariant is_booked(progress.ledger, assessed, @events[..index])
     invariant is_read_from(progress.leaving, last_notice(@events[..index]), permitted)
     invariant progress.agreed.given == agreements_in(@events[..index])
+    invariant progress.disputed.units == disputed_after(@events[..index])
+    invariant every count in 0..=index { spares_disputed(assessed, @events[..count]) }
     invariant records(progress.history, @events[..index], permitted)
 
     apply(edit progress, event, permitted) catch e {
@@ -178,6 +190,8 @@ fn apply(edit progress: Recovery, event: Event, permitted: DeductionTable) {
       progress.leave(Leaving { last_day: notice.last_day, final_pay })
     }
     :agreement(agreement) => progress.agree(agreement)
+    :dispute(disputed) => progress.dispute(disputed.amount)
+    :ruling(ruling) => progress.record_ruling(ruling)
   }
 }
 

@@ -11,7 +11,26 @@ spec fn Event.recovered_from(self, party: Party) -> Int {
 }
 
 spec fn Event.written_off_for(self, party: Party) -> Int {
-  if self is :written_off(settled) and settled.party == party { settled.amount.units } else { 0 }
+  match self {
+    :written_off(settled) if settled.party == party => settled.amount.units
+    :ruling(ruling) if party == :employee => ruling.waived.units
+    else => 0
+  }
+}
+
+spec fn disputed_after(events: [Event]) -> Int {
+  events.sum(event => match event {
+    :dispute(disputed) => disputed.amount.units
+    :ruling(ruling) => -ruling.waived.units - ruling.released.units
+    else => 0
+  })
+}
+
+// Whether all that's disputed after these events is still outstanding.
+spec fn spares_disputed(assessed: Assessment, events: [Event]) -> Bool {
+  recovered = events.sum(event => event.recovered_from(:employee))
+  written_off = events.sum(event => event.written_off_for(:employee))
+  0 <= disputed_after(events) <= assessed.employee.claimable.units - recovered - written_off
 }
 
 spec fn is_booked(books: Ledger, assessed: Assessment, events: [Event]) -> Bool {

@@ -4,14 +4,14 @@ import json
 import time { Date }
 import ./agreements { Agreement }
 import ./case_file {
-  Case, CaseError, DeductionTable, Deductions, Event, FinalPay, LeavingEvent, PayEvent, PayRun,
-  Settled,
+  Case, CaseError, DeductionTable, Deductions, Disputed, Event, FinalPay, LeavingEvent, PayEvent,
+  PayRun, Settled,
 }
 import ./changes { Change }
 import ./deductions { Installment }
 import ./findings { Party }
 import ./money { Amount, Money, Rate }
-import ./recovery { NextStep }
+import ./recovery { NextStep, Ruling }
 import ./samples { day, sample_tables }
 import ./slips { Line, Slip }
 import ./statement
@@ -106,6 +106,8 @@ type Step =
   | write_off(party: Party, amount: Small)
   | leave(Notice)
   | agree(Deal)
+  | dispute(amount: u8)
+  | rule(waived: Small, released: Small)
 
 type Steps = List<Step> where it.size <= 12
 type Wages = List<Wage> where it.size <= 9
@@ -131,6 +133,8 @@ fn Step.as_event(self) -> Event {
       installment: cents(deal.installment),
       until: deal.until.map(week => date_of(week)),
     })
+    :dispute(amount) => :dispute(Disputed { amount: cents(amount) })
+    :rule(waived, released) => :ruling(Ruling { waived: cents(waived), released: cents(released) })
   }
 }
 
@@ -158,6 +162,7 @@ type Model {
   notice: Notice? = none,
   history: List<Payday> = [],
   agreed: Map<Int, Int> = Map(),  // the installment of each week that has one
+  disputed: Int = 0,
 }
 
 fn Model.final_pay(self) -> (Week, Wage)? { try (try @notice).final_pay }
@@ -197,7 +202,7 @@ fn Model.accepts(edit self, step: Step) -> Bool {
   match step {
     :pay(week, wage, amount) => {
       last_week = @final_pay()?.0 else @notice?.last_week else week
-      payday = @deduct(week, wage, min(amount, @owed[0]))
+      payday = @deduct(week, wage, min(amount, @owed[0] - @disputed))
       if week < @first_open_week or week > last_week or payday.recovery < amount { return false }
       @owed[0] -= amount
       @recovered[0] += amount
@@ -206,7 +211,7 @@ fn Model.accepts(edit self, step: Step) -> Bool {
     }
     :receive(party, amount) | :write_off(party, amount) => {
       at = Int(party)
-      if amount > @owed[at] { return false }
+      if amount > @owed[at] or (at == 0 and @owed[0] - amount < @disputed) { return false }
       @owed[at] -= amount
       if step is :receive(_, _) { @recovered[at] += amount } else { @written_off[at] += amount }
     }
@@ -219,6 +224,16 @@ fn Model.accepts(edit self, step: Step) -> Bool {
       if until < deal.from or @history.any(paid => paid.on >= date_of(deal.from)) { return false }
       for week in deal.from..=until { @agreed[week] = deal.installment }
     }
+    :dispute(amount) => {
+      if @disputed + amount > @owed[0] { return false }
+      @disputed += amount
+    }
+    :rule(waived, released) => {
+      if waived + released > @disputed { return false }
+      @disputed -= waived + released
+      @owed[0] -= waived
+      @written_off[0] += waived
+    }
   }
 
   true
@@ -226,7 +241,7 @@ fn Model.accepts(edit self, step: Step) -> Bool {
 
 // Walks the calendar. The forecast has a wage for each week, from the one before the claim.
 fn Model.plan(self, wages: [Wage]) -> List<Payday> {
-  var plan = List<Payday>(), left = @owed[0]
+  var plan = List<Payday>(), left = @owed[0] - @disputed
   for week in @first_open_week..=8 {
     if left == 0 { break }
     if @final_pay() is some((final_week, wage)) and final_week <= week {
@@ -244,9 +259,10 @@ fn Model.plan(self, wages: [Wage]) -> List<Payday> {
 }
 
 fn Model.next_step(self, remainder: Int) -> NextStep {
+  if remainder == 0 and @disputed > 0 { return :await_ruling }
   if remainder == 0 { return :nothing }
   if @notice is none { return :await_more_pay }
-  if remainder > @terms.write_off_up_to { :invoice } else { :write_off }
+  if remainder + @disputed > @terms.write_off_up_to { :invoice } else { :write_off }
 }
 
 // A step that has to be refused is tried and then left out, so that the later ones still count.
@@ -290,9 +306,10 @@ test "a case matches a plain model, after any events" (terms: Terms, wages: Wage
   expect outcome.recovery.history.map(payday_of) == model.history
 
   plan = model.plan(wages)
-  remainder = model.owed[0] - plan.sum(payday => payday.recovery)
+  remainder = model.owed[0] - model.disputed - plan.sum(payday => payday.recovery)
   expect outcome.schedule.installments.map(payday_of) == plan
   expect outcome.schedule.remainder.units == remainder
+  expect outcome.schedule.disputed.units == model.disputed
   expect outcome.schedule.next_step == model.next_step(remainder)
 }
 
@@ -351,4 +368,10 @@ test "a statement shows the model's balances and deductions" (
   (past, future) = text.cut_text("Planned for")
   expect_paydays(past, model.history)
   expect_paydays(future else "", model.plan(wages))
+
+  expect text.contains("disputed") == (model.disputed > 0)
+  if model.disputed > 0 {
+    expect text.ends_with("{cents(model.disputed)} is disputed, and is held back until a ruling.\n")
+    expect not text.contains("nothing") and not text.contains("clear")
+  }
 }

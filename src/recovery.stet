@@ -29,9 +29,16 @@ pub type Recovery {
   pub readonly history: List<Installment> = [],  // the pay days that were recorded, in order
   pub readonly leaving: Leaving? = none,
   pub readonly agreed: Agreements = Agreements.new(),
+  pub readonly disputed: Money = 0,  // the part of what the employee owes that awaits a ruling
   timeline: Timeline,
 }
   claim @timeline.changes == @policy.changes
+
+  // What's disputed stays outstanding.
+  claim @disputed <= @ledger.employee.outstanding
+
+  // Only a ruling lessens it, so no other call can recover it or write it off.
+  claim every method except [record_ruling] { @disputed >= old @disputed }
 
   // No event changes the overpayment, the limits or the day of the claim.
   claim every method {
@@ -48,12 +55,13 @@ pub type Recovery {
 pub Recovery is Equal
 
 pub data Schedule {
-  installments: List<Installment>,  // one for each pay day, until the debt is cleared
-  remainder: Money,                 // what the employee still owes after the last of them
+  installments: List<Installment>,  // one for each pay day, until all that's undisputed is taken
+  remainder: Money,                 // what's still owed after the last of them, and isn't disputed
   next_step: NextStep,              // what to do about the remainder
+  disputed: Money = 0,
 }
 
-pub type NextStep = nothing | await_more_pay | invoice | write_off
+pub type NextStep = nothing | await_more_pay | invoice | write_off | await_ruling
 
 pub type PayError =
   | out_of_order(on: Date)
@@ -126,7 +134,7 @@ pub fn Recovery.new(assessed: Assessment, policy: Policy) -> Recovery {
   claim result.ledger.overpaid == assessed.overpaid and result.policy == policy
   claim result.ledger == Ledger.new(assessed) and result.claimed_on == assessed.claimed_on
   claim result.history.size == 0 and result.leaving is none
-  claim result.agreed.given.size == 0
+  claim result.agreed.given.size == 0 and result.disputed == 0
 
   timeline = Timeline.new(policy.changes)
   Recovery { claimed_on: assessed.claimed_on, policy, ledger: Ledger.new(assessed), timeline }
@@ -135,12 +143,20 @@ pub fn Recovery.new(assessed: Assessment, policy: Policy) -> Recovery {
 // What the employee still owes.
 pub fn Recovery.owed(self) -> Money { @ledger.employee.outstanding }
 
+// The part of that which can be recovered or written off without a ruling.
+pub fn Recovery.undisputed(self) -> Money {
+  claim result + @disputed == @ledger.employee.outstanding
+
+  @owed() - @disputed
+}
+
 // Plans the deductions, each as large as the limits and the agreements allow. `forecast` has to be
 // in date order. Its days that have passed, or that a leaver won't be paid on, are skipped, so the
 // same forecast can be used again after each event.
 pub fn Recovery.schedule(self, forecast: [Pay]) -> Schedule fails PayError | money.TooLarge {
   claim if succeeds {
-    result.installments.sum(installment => installment.recovery) + result.remainder == @owed()
+    planned = result.installments.sum(installment => installment.recovery)
+    planned + result.remainder + result.disputed == @owed() and result.disputed == @disputed
   }
 
   // A forecast in date order is accepted, unless the deductions of a pay to come are too large.
@@ -166,7 +182,7 @@ pub fn Recovery.schedule(self, forecast: [Pay]) -> Schedule fails PayError | mon
     every planned in result.installments { @is_as_agreed(planned) }
   }
 
-  // Each such pay gives all that's allowed and agreed, unless the debt is cleared by then.
+  // Each such pay gives all that's allowed and agreed, unless only disputed money is left by then.
   claim if succeeds {
     every pay: Pay {
       if @expects(pay, forecast) {
@@ -179,12 +195,13 @@ pub fn Recovery.schedule(self, forecast: [Pay]) -> Schedule fails PayError | mon
 
   // Only a leaver's remainder is invoiced, or written off if it's small.
   claim if succeeds {
-    is_small = result.remainder <= @policy.write_off_up_to
+    is_small = result.remainder + @disputed <= @policy.write_off_up_to
     match result.next_step {
-      :nothing => result.remainder == 0
+      :nothing => result.remainder == 0 and @disputed == 0
+      :await_ruling => result.remainder == 0 and @disputed > 0
       :await_more_pay => result.remainder > 0 and @leaving is none
       :write_off => result.remainder > 0 and @leaving is not none and is_small
-      :invoice => @leaving is not none and not is_small
+      :invoice => result.remainder > 0 and @leaving is not none and not is_small
     }
   }
 
@@ -199,7 +216,7 @@ pub fn Recovery.schedule(self, forecast: [Pay]) -> Schedule fails PayError | mon
     every installment in result.installments { last.on < installment.on }
   }
 
-  var installments = List<Installment>(), remainder = @owed()
+  var installments = List<Installment>(), remainder = @undisputed()
   for at, pay in forecast {
     invariant every planned in installments { @is_usual_pay_day(planned.on) }
     invariant every planned in installments { @is_as_agreed(planned) }
@@ -231,7 +248,7 @@ pub fn Recovery.schedule(self, forecast: [Pay]) -> Schedule fails PayError | mon
     installments.push(installment)
   }
 
-  Schedule { installments, remainder, next_step: @next_step(remainder) }
+  Schedule { installments, remainder, next_step: @next_step(remainder), disputed: @disputed }
 }
 
 spec fn Recovery.takes_most(self, installments: [Installment], pay: Pay) -> Bool {
@@ -275,18 +292,19 @@ pub fn Recovery.record_pay(edit self, pay: Pay, amount: Money)
       and @is_as_agreed(last)
   }
 
-  // It's accepted just when the pay is still to come, and the amount is owed, allowed and agreed.
+  // It's accepted just when the pay is still to come, and the amount is undisputed, allowed and
+  // agreed.
   claim succeeds
     == ((old self).is_still_paid_on(pay.on)
       and pay.deducted() <= money.max_money
-      and amount <= min((old self).owed(), @most_from(pay)))
+      and amount <= min((old self).undisputed(), @most_from(pay)))
 
   if @lateness(pay.on) is some(reason) { fail reason }
   if @leaving is some(leaving) and pay.on > (leaving.final_pay?.on else leaving.last_day) {
     fail PayError.after_leaving(pay.on)
   }
 
-  installment = @deduct(pay, min(amount, @owed()))
+  installment = @deduct(pay, min(amount, @undisputed()))
   if installment.recovery < amount { fail PayError.too_much(pay.on, amount, installment.recovery) }
   @ledger.settle(:employee, :recovered, amount)
   @history.push(installment)
@@ -294,11 +312,17 @@ pub fn Recovery.record_pay(edit self, pay: Pay, amount: Money)
 
 // Records money that came back outside payroll, or that the employer gave up.
 pub fn Recovery.settle(edit self, party: Party, how: Settlement, amount: Money)
-    fails ledger.NotOwed {
-  claim fails == (amount > (old @ledger).balance(party).outstanding)
+    fails DisputeError | ledger.NotOwed {
+  spec held_back = if party == :employee { old @disputed } else { 0 }
+
+  claim fails == (amount > (old @ledger).balance(party).outstanding - held_back)
   claim if fails { self == old self }
   claim if succeeds { @ledger.is_settlement_of(old @ledger, party, how, amount) }
   claim self == Recovery { ..old self, ledger: @ledger }
+
+  if party == :employee and @disputed > 0 and amount > @undisputed() {
+    fail DisputeError.more_than_undisputed(amount, @undisputed())
+  }
 
   @ledger.settle(party, how, amount)
 }
@@ -352,7 +376,10 @@ fn Recovery.limits_on(self, on: Date) -> Limits {
 }
 
 fn Recovery.next_step(self, remainder: Money) -> NextStep {
-  if remainder == 0 { return :nothing }
+  if remainder == 0 {
+    return if @disputed > 0 { :await_ruling } else { :nothing }
+  }
+
   if @leaving is none { return :await_more_pay }
-  if remainder <= @policy.write_off_up_to { :write_off } else { :invoice }
+  if remainder + @disputed <= @policy.write_off_up_to { :write_off } else { :invoice }
 }

@@ -39,3 +39,54 @@ pub fn Recovery.agree(edit self, agreement: Agreement) fails AgreementError {
 
   @agreed.add(agreement)
 }
+
+// What's waived is written off, and what's released can be recovered again.
+pub data Ruling { waived: Money = 0, released: Money = 0 }
+
+pub type DisputeError =
+  | more_than_undisputed(amount: Money, undisputed: Money)
+  | more_than_disputed(ruled: Amount, disputed: Money)
+
+pub DisputeError is Shown {
+  fn text(self) -> Text {
+    match self {
+      :more_than_undisputed(amount, undisputed) =>
+        "{amount} is more than the {undisputed} that's owed and isn't disputed"
+      :more_than_disputed(ruled, disputed) =>
+        "a ruling on {ruled} is more than the {disputed} that's disputed"
+    }
+  }
+}
+
+// Holds back this much more of what the employee owes, until a ruling.
+pub fn Recovery.dispute(edit self, amount: Money) fails DisputeError {
+  claim fails == (old @disputed + amount > (old self).owed())
+  claim @disputed == if succeeds { old @disputed + amount } else { old @disputed }
+  claim self == Recovery { ..old self, disputed: @disputed }
+
+  if amount > @undisputed() {
+    fail DisputeError.more_than_undisputed(amount, @undisputed())
+  }
+
+  @disputed += amount
+}
+
+// What the ruling neither waives nor releases stays disputed.
+pub fn Recovery.record_ruling(edit self, ruling: Ruling) fails DisputeError {
+  claim fails == (ruling.waived + ruling.released > old @disputed)
+  claim if fails { self == old self }
+  claim if succeeds { @disputed == old @disputed - ruling.waived - ruling.released }
+  claim if succeeds {
+    @ledger.is_settlement_of(old @ledger, :employee, :written_off, ruling.waived)
+  }
+
+  claim self == Recovery { ..old self, ledger: @ledger, disputed: @disputed }
+
+  ruled: Amount = ruling.waived + ruling.released
+  if ruled > @disputed { fail DisputeError.more_than_disputed(ruled, @disputed) }
+  @ledger.settle(:employee, :written_off, ruling.waived) catch _ {
+    panic("what's disputed is outstanding")
+  }
+
+  @disputed -= ruled
+}

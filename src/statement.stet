@@ -134,6 +134,13 @@ fn conclusion(schedule: Schedule, assessed: Assessment) -> Text {
     :await_more_pay => "{remainder} is left to recover from pay that isn't forecast yet.\n"
     :invoice => "{remainder} is left after the leaver's last pay. Invoice it.\n"
     :write_off => "{remainder} is left after the leaver's last pay. It's small, so write it off.\n"
+    :await_ruling if schedule.installments.is_empty() => "Only what's disputed is left.\n"
+    :await_ruling => "After these deductions, only what's disputed is left.\n"
+  }
+
+  if schedule.disputed > 0 {
+    further = if schedule.remainder > 0 { "A further " } else { "" }
+    text.add("{further}{shown(schedule.disputed)} is disputed, and is held back until a ruling.\n")
   }
 
   for party in Party.all {

@@ -1,6 +1,9 @@
 // Whole cases with agreements, disputes and repayment plans.
 import ./case_file { Case, CaseError, Outcome }
 import ./deductions { Installment }
+import ./ledger { Balance }
+import ./recovery { Schedule }
+import ./statement
 
 const month_ends = `{"on": "2027-01-31", "net": 2480, "interval": "month_end", "times": 12}`
 
@@ -85,4 +88,90 @@ test "an agreement that ends before it starts, or reaches back to recorded pay, 
     [january_150, agree_150.replace("01-08", "01-31")],
     "the agreement from 2027-01-31 has to start after the recorded pay of 2027-01-31",
   )
+}
+
+const dispute_400 = `{"type": "dispute", "amount": 400}`
+const leave = `{"type": "leaving", "last_day": "2027-01-15"}`
+
+fn received(amount: Str) -> Text {
+  `{"type": "received", "party": "employee", "amount": SUM}`.replace("SUM", amount)
+}
+
+test "a ruling writes off what's waived, frees what's released, and leaves the rest disputed" {
+  outcome = case_with([
+    dispute_400,
+    january_150.replace("150", "248"),
+    `{"type": "ruling", "waived": 100, "released": 200}`,
+  ]).work_out()
+  expect outcome.recovery.ledger.employee
+    == Balance { recovered: 248, written_off: 100, outstanding: 412 }
+  expect summary(outcome.schedule.installments)
+    == ["2027-02-28 takes 248.00, leaves 2232.00", "2027-03-31 takes 64.00, leaves 2416.00"]
+  expect outcome.schedule.remainder == 0 and outcome.schedule.disputed == 100
+  expect outcome.schedule.next_step == :await_ruling
+  expect statement.write(outcome).ends_with("""
+
+    After these deductions, only what's disputed is left.
+    100.00 is disputed, and is held back until a ruling.
+
+    """)
+}
+
+test "no receipt, write-off, deduction or second dispute can take what's disputed" {
+  event = each(
+    received("360.01"),
+    received("360.01").replace("received", "written_off"),
+    dispute_400.replace("400", "360.01"),
+  )
+  expect_refused(
+    [dispute_400, event],
+    "360.01 is more than the 360.00 that's owed and isn't disputed",
+  )
+  expect case_with([dispute_400, event.replace(".01", "")]).work_out().schedule.next_step
+    == :await_ruling
+  expect_refused(
+    [dispute_400.replace("400", "611"), january_150],
+    "at most 149.00 can be recovered from the pay of 2027-01-31, and not 150.00",
+  )
+}
+
+test "a ruling on more than is disputed is refused" {
+  (figures, total) = each(
+    (`"waived": 400.01`, "400.01"),
+    (`"released": 400.01`, "400.01"),
+    (`"waived": 200, "released": 200.01`, "400.01"),
+    (`"waived": 1000000000000, "released": 1000000000000`, "2000000000000.00"),
+  )
+  expect_refused(
+    [dispute_400, `{"type": "ruling", ` + figures + "}"],
+    "a ruling on {total} is more than the 400.00 that's disputed",
+  )
+}
+
+test "a small remainder isn't written off beside a large dispute" {
+  var case = case_with([dispute_400.replace("400", "740"), leave])
+  case.permitted_deductions.write_off_up_to = each(25, 759.99)
+  expect case.work_out().schedule
+    == Schedule { installments: [], remainder: 20, next_step: :invoice, disputed: 740 }
+  expect statement.write(case.work_out()).ends_with("""
+
+    20.00 is left after the leaver's last pay. Invoice it.
+    A further 740.00 is disputed, and is held back until a ruling.
+
+    """)
+
+  case.permitted_deductions.write_off_up_to = 760
+  expect case.work_out().schedule.next_step == :write_off
+}
+
+test "a debt that's all disputed has no deductions, and isn't called nothing" {
+  outcome = case_with([dispute_400.replace("400", "760"), `{"type": "ruling"}`]).work_out()
+  expect outcome.schedule
+    == Schedule { installments: [], remainder: 0, next_step: :await_ruling, disputed: 760 }
+  expect statement.write(outcome).ends_with("""
+
+    Only what's disputed is left.
+    760.00 is disputed, and is held back until a ruling.
+
+    """)
 }
