@@ -13,6 +13,7 @@ import ./findings { Party }
 import ./ledger { Ledger }
 import ./money { Money, Percent }
 import ./recovery { Leaving, PayError, Policy, Recovery, Ruling, Schedule }
+import ./repayment { PastTheCalendar, Plan, Repayment }
 import ./slips { Slip }
 import ./tables { Tables }
 
@@ -62,6 +63,7 @@ pub type Event =
   | agreement(Agreement)
   | dispute(Disputed)
   | ruling(Ruling)
+  | repayment_plan(Plan)
 
 pub Event is Json { tag = :member("type") }
 
@@ -140,6 +142,7 @@ pub fn Case.work_out(self) -> Outcome
       and result.recovery.claimed_on == @claimed_on
       and is_read_from(result.recovery.leaving, last_notice(@events), @permitted_deductions)
       and result.recovery.agreed.given == agreements_in(@events)
+      and follows_last_plan(result.recovery.repayment, @events)
   }
 
   // The recorded deductions are those of the pay events, and each was permitted and agreed.
@@ -157,6 +160,7 @@ pub fn Case.work_out(self) -> Outcome
     invariant progress.agreed.given == agreements_in(@events[..index])
     invariant progress.disputed.units == disputed_after(@events[..index])
     invariant every count in 0..=index { spares_disputed(assessed, @events[..count]) }
+    invariant follows_last_plan(progress.repayment, @events[..index])
     invariant records(progress.history, @events[..index], permitted)
 
     apply(edit progress, event, permitted) catch e {
@@ -165,7 +169,12 @@ pub fn Case.work_out(self) -> Outcome
   }
 
   days = forecast(@future_pay, permitted)
-  schedule = progress.schedule(days)
+  schedule = progress.schedule(days) catch PastTheCalendar(e) {
+    index = @events.find_last_where(event => event is :repayment_plan(_))
+      else panic("only a plan has dues")
+    fail CaseError.refused_event(index + 1, "{e}")
+  }
+
   prove every planned in schedule.installments { @allows(planned) } by {
     expected_pay_is_allowed(self, progress, days, planned)
   }
@@ -192,6 +201,7 @@ fn apply(edit progress: Recovery, event: Event, permitted: DeductionTable) {
     :agreement(agreement) => progress.agree(agreement)
     :dispute(disputed) => progress.dispute(disputed.amount)
     :ruling(ruling) => progress.record_ruling(ruling)
+    :repayment_plan(plan) => progress.plan_repayment(plan)
   }
 }
 

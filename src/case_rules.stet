@@ -126,6 +126,26 @@ spec fn is_as_agreed(taken: Installment, events: [Event]) -> Bool {
   taken.recovery <= installment
 }
 
+spec fn last_plan(events: [Event]) -> Plan? {
+  event = events.last() else return none
+  if event is :repayment_plan(plan) { plan } else { last_plan(events[..events.size - 1]) }
+}
+
+spec fn received_since_last_plan(events: [Event]) -> Int {
+  event = events.last() else return 0
+  before = received_since_last_plan(events[..events.size - 1])
+  match event {
+    :repayment_plan(_) => 0
+    :received(settled) if settled.party == :employee => before + settled.amount.units
+    else => before
+  }
+}
+
+spec fn follows_last_plan(kept: Repayment?, events: [Event]) -> Bool {
+  current = kept else return last_plan(events) is none
+  last_plan(events) == current.plan and current.paid.units == received_since_last_plan(events)
+}
+
 // A leaver's pay ends with the final pay, or on the last day if there's none.
 spec fn is_payable(on: Date, notice: LeavingEvent?) -> Bool {
   leaving = notice else return true

@@ -12,6 +12,7 @@ import ./deductions { Installment }
 import ./findings { Party }
 import ./money { Amount, Money, Rate }
 import ./recovery { NextStep, Ruling }
+import ./repayment { Due, Plan }
 import ./samples { day, sample_tables }
 import ./slips { Line, Slip }
 import ./statement
@@ -108,6 +109,7 @@ type Step =
   | agree(Deal)
   | dispute(amount: u8)
   | rule(waived: Small, released: Small)
+  | repay(first_week: Week, installment: Small)
 
 type Steps = List<Step> where it.size <= 12
 type Wages = List<Wage> where it.size <= 9
@@ -135,6 +137,8 @@ fn Step.as_event(self) -> Event {
     })
     :dispute(amount) => :dispute(Disputed { amount: cents(amount) })
     :rule(waived, released) => :ruling(Ruling { waived: cents(waived), released: cents(released) })
+    :repay(first_week, installment) =>
+      :repayment_plan(Plan { first_due: date_of(first_week), installment: cents(installment) })
   }
 }
 
@@ -163,9 +167,12 @@ type Model {
   history: List<Payday> = [],
   agreed: Map<Int, Int> = Map(),  // the installment of each week that has one
   disputed: Int = 0,
+  unpaid_cents: List<Date> = [],  // the day on which each is due, for as many as could be owed
 }
 
 fn Model.final_pay(self) -> (Week, Wage)? { try (try @notice).final_pay }
+
+fn Model.has_plan(self) -> Bool { not @unpaid_cents.is_empty() }
 
 // Takes a cent at a time, until one more would break a rule. Then the lower deductions give up a
 // cent at a time, until the protected amount is left.
@@ -214,6 +221,7 @@ fn Model.accepts(edit self, step: Step) -> Bool {
       if amount > @owed[at] or (at == 0 and @owed[0] - amount < @disputed) { return false }
       @owed[at] -= amount
       if step is :receive(_, _) { @recovered[at] += amount } else { @written_off[at] += amount }
+      if step is :receive(:employee, _) and @has_plan() { @unpaid_cents.remove_range(0, amount) }
     }
     :leave(notice) => {
       if notice.final_pay is some((week, _)) and week < @first_open_week { return false }
@@ -233,6 +241,12 @@ fn Model.accepts(edit self, step: Step) -> Bool {
       @disputed -= waived + released
       @owed[0] -= waived
       @written_off[0] += waived
+    }
+    :repay(first_week, installment) => {
+      if @notice is none or installment == 0 or first_week < 0 { return false }
+      @unpaid_cents = List.filled_by(200, cent => {
+        date_of(first_week).plus_months(cent / installment) else panic("it's in range")
+      })
     }
   }
 
@@ -258,10 +272,21 @@ fn Model.plan(self, wages: [Wage]) -> List<Payday> {
   plan
 }
 
+fn Model.remainder(self, wages: [Wage]) -> Int {
+  @owed[0] - @disputed - @plan(wages).sum(payday => payday.recovery)
+}
+
+fn Model.dues(self, wages: [Wage]) -> List<Due> {
+  var by_day = Map<Date, Int>()
+  for on in @unpaid_cents.first_items(@remainder(wages)) { by_day.increment(on) }
+  by_day.map((on, count) => Due { on, amount: cents(count) })
+}
+
 fn Model.next_step(self, remainder: Int) -> NextStep {
   if remainder == 0 and @disputed > 0 { return :await_ruling }
   if remainder == 0 { return :nothing }
   if @notice is none { return :await_more_pay }
+  if @has_plan() { return :collect }
   if remainder + @disputed > @terms.write_off_up_to { :invoice } else { :write_off }
 }
 
@@ -297,6 +322,26 @@ fn played(terms: Terms, wages: [Wage], steps: [Step]) -> (Case, Model) {
 }
 
 test "a case matches a plain model, after any events" (terms: Terms, wages: Wages, steps: Steps) {
+  expect_like_model(terms, wages, steps)
+}
+
+// Drawn steps seldom give a leaver a plan early enough for much to follow it.
+test "a case matches the model, after any events that follow a plan" (
+  terms: Terms,
+  wages: Wages,
+  last_week: Week,
+  first_week: Week,
+  installment: Small,
+  steps: Steps,
+) {
+  opening: List<Step> = [
+    :leave(Notice { last_week, final_pay: none }),
+    :repay(first_week, installment),
+  ]
+  expect_like_model(terms, wages, opening + steps)
+}
+
+fn expect_like_model(terms: Terms, wages: [Wage], steps: [Step]) {
   (case, model) = played(terms, wages, steps)
   outcome = Case.parse(json.encode(case)).work_out()
   balances = Party.all.map(party => outcome.recovery.ledger.balance(party))
@@ -305,9 +350,9 @@ test "a case matches a plain model, after any events" (terms: Terms, wages: Wage
   expect balances.map(balance => balance.written_off.units) == model.written_off
   expect outcome.recovery.history.map(payday_of) == model.history
 
-  plan = model.plan(wages)
-  remainder = model.owed[0] - model.disputed - plan.sum(payday => payday.recovery)
-  expect outcome.schedule.installments.map(payday_of) == plan
+  remainder = model.remainder(wages)
+  expect outcome.schedule.installments.map(payday_of) == model.plan(wages)
+  expect outcome.schedule.dues == model.dues(wages)
   expect outcome.schedule.remainder.units == remainder
   expect outcome.schedule.disputed.units == model.disputed
   expect outcome.schedule.next_step == model.next_step(remainder)
@@ -365,7 +410,12 @@ test "a statement shows the model's balances and deductions" (
   expect rows_of(text, "Written off") == [with_total(model.written_off)]
   expect rows_of(text, "Outstanding") == [with_total(model.owed)]
 
-  (past, future) = text.cut_text("Planned for")
+  (paydays, dues) = text.cut_text("Due on")
+  due_lines = (dues else "").lines().filter(line => line.contains("-"))
+  expect due_lines.map(line => words_of(line).join(" "))
+    == model.dues(wages).map(due => "{due.on} {due.amount}")
+
+  (past, future) = paydays.cut_text("Planned for")
   expect_paydays(past, model.history)
   expect_paydays(future else "", model.plan(wages))
 

@@ -32,7 +32,7 @@ test "a slip's row and a deduction keep their names" {
       + `"displaced":[{"kind":"savings","amount":18.00,"priority":3}],"take_home":1800.00}`
 }
 
-test "the schedule says what's disputed, even if nothing is" {
+test "the schedule says what's disputed and due, even if nothing is" {
   schedule = json.parse(write(Case.parse(allowance_json).work_out())).at("schedule").json()
-  expect schedule.ends_with(`"remainder":456.00,"next_step":"invoice","disputed":0.00}`)
+  expect schedule.ends_with(`"remainder":456.00,"next_step":"invoice","disputed":0.00,"dues":[]}`)
 }

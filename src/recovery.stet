@@ -11,6 +11,7 @@ import ./deductions { Installment, Limits, Pay }
 import ./findings { Party }
 import ./ledger { Ledger, Settlement }
 import ./money { Amount, Money, Percent }
+import ./repayment { Due, PastTheCalendar, Plan, Repayment }
 
 pub data Policy {
   limits: Limits,
@@ -30,6 +31,7 @@ pub type Recovery {
   pub readonly leaving: Leaving? = none,
   pub readonly agreed: Agreements = Agreements.new(),
   pub readonly disputed: Money = 0,  // the part of what the employee owes that awaits a ruling
+  pub readonly repayment: Repayment? = none,
   timeline: Timeline,
 }
   claim @timeline.changes == @policy.changes
@@ -39,6 +41,11 @@ pub type Recovery {
 
   // Only a ruling lessens it, so no other call can recover it or write it off.
   claim every method except [record_ruling] { @disputed >= old @disputed }
+
+  // Only a leaver has a plan, and it counts no more as paid than has been recovered.
+  claim if @repayment is some(current) {
+    @leaving is not none and current.paid <= @ledger.employee.recovered
+  }
 
   // No event changes the overpayment, the limits or the day of the claim.
   claim every method {
@@ -59,9 +66,10 @@ pub data Schedule {
   remainder: Money,                 // what's still owed after the last of them, and isn't disputed
   next_step: NextStep,              // what to do about the remainder
   disputed: Money = 0,
+  dues: List<Due> = [],  // empty unless the next step is to collect
 }
 
-pub type NextStep = nothing | await_more_pay | invoice | write_off | await_ruling
+pub type NextStep = nothing | await_more_pay | invoice | write_off | await_ruling | collect
 
 pub type PayError =
   | out_of_order(on: Date)
@@ -134,7 +142,7 @@ pub fn Recovery.new(assessed: Assessment, policy: Policy) -> Recovery {
   claim result.ledger.overpaid == assessed.overpaid and result.policy == policy
   claim result.ledger == Ledger.new(assessed) and result.claimed_on == assessed.claimed_on
   claim result.history.size == 0 and result.leaving is none
-  claim result.agreed.given.size == 0 and result.disputed == 0
+  claim result.agreed.given.size == 0 and result.disputed == 0 and result.repayment is none
 
   timeline = Timeline.new(policy.changes)
   Recovery { claimed_on: assessed.claimed_on, policy, ledger: Ledger.new(assessed), timeline }
@@ -153,19 +161,23 @@ pub fn Recovery.undisputed(self) -> Money {
 // Plans the deductions, each as large as the limits and the agreements allow. `forecast` has to be
 // in date order. Its days that have passed, or that a leaver won't be paid on, are skipped, so the
 // same forecast can be used again after each event.
-pub fn Recovery.schedule(self, forecast: [Pay]) -> Schedule fails PayError | money.TooLarge {
+pub fn Recovery.schedule(self, forecast: [Pay]) -> Schedule
+    fails PastTheCalendar | PayError | money.TooLarge {
   claim if succeeds {
     planned = result.installments.sum(installment => installment.recovery)
     planned + result.remainder + result.disputed == @owed() and result.disputed == @disputed
   }
 
-  // A forecast in date order is accepted, unless the deductions of a pay to come are too large.
+  // A forecast in date order is accepted, unless the deductions of a pay to come are too large, or
+  // the dues run past the calendar.
   spec is_in_order = every i in 1..forecast.size { forecast[i - 1].on < forecast[i].on }
   spec is_in_range = every pay: Pay {
     if @expects(pay, forecast) { pay.deducted() <= money.max_money }
   }
 
-  claim if is_in_order and is_in_range { succeeds }
+  spec could_overrun = @repayment is some(current) and not current.fits(@undisputed())
+
+  claim if is_in_order and is_in_range { succeeds or (could_overrun and fails PastTheCalendar) }
   claim if succeeds { is_in_order }
 
   // Each installment is fair to a pay that the employee will really get.
@@ -193,17 +205,27 @@ pub fn Recovery.schedule(self, forecast: [Pay]) -> Schedule fails PayError | mon
     }
   }
 
-  // Only a leaver's remainder is invoiced, or written off if it's small.
+  // Only a leaver's remainder is collected under a plan, or else invoiced, or written off if it's
+  // small.
   claim if succeeds {
+    has_no_plan = @leaving is not none and @repayment is none
     is_small = result.remainder + @disputed <= @policy.write_off_up_to
     match result.next_step {
       :nothing => result.remainder == 0 and @disputed == 0
       :await_ruling => result.remainder == 0 and @disputed > 0
       :await_more_pay => result.remainder > 0 and @leaving is none
-      :write_off => result.remainder > 0 and @leaving is not none and is_small
-      :invoice => result.remainder > 0 and @leaving is not none and not is_small
+      :collect => result.remainder > 0 and @leaving is not none and @repayment is not none
+      :write_off => result.remainder > 0 and has_no_plan and is_small
+      :invoice => result.remainder > 0 and has_no_plan and not is_small
     }
   }
+
+  // A plan's dues add up to the remainder, and there are no others.
+  claim if succeeds and @repayment is some(current) {
+    result.dues.sum(due => due.amount) == result.remainder and current.asks_for(result.dues)
+  }
+
+  claim if succeeds { (result.dues.size > 0) == (result.next_step == :collect) }
 
   // No pay is deducted from twice, in this schedule or after it was recorded.
   claim if succeeds {
@@ -248,7 +270,8 @@ pub fn Recovery.schedule(self, forecast: [Pay]) -> Schedule fails PayError | mon
     installments.push(installment)
   }
 
-  Schedule { installments, remainder, next_step: @next_step(remainder), disputed: @disputed }
+  dues: List<Due> = if @repayment is some(current) { current.dues(remainder) } else { [] }
+  Schedule { installments, remainder, next_step: @next_step(remainder), disputed: @disputed, dues }
 }
 
 spec fn Recovery.takes_most(self, installments: [Installment], pay: Pay) -> Bool {
@@ -318,13 +341,23 @@ pub fn Recovery.settle(edit self, party: Party, how: Settlement, amount: Money)
   claim fails == (amount > (old @ledger).balance(party).outstanding - held_back)
   claim if fails { self == old self }
   claim if succeeds { @ledger.is_settlement_of(old @ledger, party, how, amount) }
-  claim self == Recovery { ..old self, ledger: @ledger }
+  claim self == Recovery { ..old self, ledger: @ledger, repayment: @repayment }
+
+  // Only what the employee pays counts toward a plan's dues.
+  claim @repayment?.plan == (old @repayment)?.plan
+  claim if @repayment is some(now) and old @repayment is some(before) {
+    is_paid = succeeds and party == :employee and how == :recovered
+    now.paid == before.paid + if is_paid { amount } else { 0 }
+  }
 
   if party == :employee and @disputed > 0 and amount > @undisputed() {
     fail DisputeError.more_than_undisputed(amount, @undisputed())
   }
 
   @ledger.settle(party, how, amount)
+  if party == :employee and how == :recovered and edit @repayment is some(current) {
+    current.paid += amount
+  }
 }
 
 // Returns why it's too late to recover anything from pay of this date, or none if it isn't.
@@ -381,5 +414,6 @@ fn Recovery.next_step(self, remainder: Money) -> NextStep {
   }
 
   if @leaving is none { return :await_more_pay }
+  if @repayment is not none { return :collect }
   if remainder + @disputed <= @policy.write_off_up_to { :write_off } else { :invoice }
 }

@@ -173,3 +173,33 @@ test "a pause holds for all of a leaver's pay but the final one" {
   expect recovery.record_pay(pay("2027-01-31"), 0.01) fails PayError.too_much(_, 0.01, 0)
   recovery.record_pay(pay("2027-02-28"), 456)
 }
+
+test "a refused agreement, dispute, ruling, receipt or plan changes nothing" {
+  var recovery = leaver("2027-02-15", none)
+  recovery.record_pay(pay("2027-01-31"), 200)
+  recovery.dispute(56)
+  recovery.plan_repayment(Plan { first_due: day("2027-03-01"), installment: 50 })
+  before = recovery
+  expect recovery.agree(Agreement {
+    from: day("2027-01-31"),
+    installment: 1,
+  }) fails AgreementError.too_late(_, _)
+
+  expect recovery.dispute(200.01) fails DisputeError.more_than_undisputed(200.01, 200)
+  expect recovery.record_ruling(Ruling {
+    waived: 56,
+    released: 1,
+  }) fails DisputeError.more_than_disputed(57, 56)
+
+  expect recovery.settle(
+    :employee,
+    each(Settlement.all),
+    201,
+  ) fails DisputeError.more_than_undisputed(201, 200)
+  expect recovery.plan_repayment(Plan {
+    first_due: day("2027-03-01"),
+    installment: 0,
+  }) fails PlanError.no_installment
+
+  expect recovery == before
+}

@@ -90,3 +90,32 @@ pub fn Recovery.record_ruling(edit self, ruling: Ruling) fails DisputeError {
 
   @disputed -= ruled
 }
+
+pub type PlanError = not_leaving | no_installment | before_claim(first_due: Date)
+
+pub PlanError is Shown {
+  fn text(self) -> Text {
+    match self {
+      :not_leaving => "a repayment plan is only for someone who is leaving"
+      :no_installment => "a repayment plan's installment must be above 0"
+      :before_claim(first_due) => "the due of {first_due} is earlier than the claim"
+    }
+  }
+}
+
+// Has a leaver pay the remainder monthly. A later call replaces this one, and starts afresh.
+pub fn Recovery.plan_repayment(edit self, plan: Plan) fails PlanError {
+  claim succeeds
+    == (@leaving is not none and plan.installment > 0 and plan.first_due >= @claimed_on)
+  claim if fails { self == old self }
+  claim if succeeds {
+    @repayment is some(current) and current.plan == plan and current.paid == 0
+  }
+
+  claim self == Recovery { ..old self, repayment: @repayment }
+
+  if @leaving is none { fail PlanError.not_leaving }
+  if plan.installment == 0 { fail PlanError.no_installment }
+  if plan.first_due < @claimed_on { fail PlanError.before_claim(plan.first_due) }
+  @repayment = Repayment { plan }
+}

@@ -9,6 +9,7 @@ import ./findings { Finding, Party, Route, Routes }
 import ./ledger { Ledger }
 import ./money { Amount }
 import ./recovery { Schedule }
+import ./repayment { Due }
 import ./slips { Split }
 
 pub fn write(outcome: Outcome) -> Text {
@@ -29,6 +30,7 @@ pub fn write(outcome: Outcome) -> Text {
     sections.push(pay_section("Planned for", outcome.schedule.installments))
   }
 
+  if not outcome.schedule.dues.is_empty() { sections.push(dues_section(outcome.schedule.dues)) }
   sections.push(conclusion(outcome.schedule, assessed))
   sections.join("\n")
 }
@@ -120,6 +122,12 @@ fn pay_section(title: Str, installments: [Installment]) -> Text {
   unicode.format_table(rows, [Align.left, :right, :right, :left])
 }
 
+fn dues_section(dues: [Due]) -> Text {
+  var rows: List<List<Text>> = [["Due on", "Amount"]]
+  for due in dues { rows.push(["{due.on}", shown(due.amount)]) }
+  amounts_table(rows)
+}
+
 table party_name(party: Party) -> Str {
   :employee     => "the employee"
   :tax_office   => "the tax office"
@@ -132,6 +140,7 @@ fn conclusion(schedule: Schedule, assessed: Assessment) -> Text {
     :nothing if schedule.installments.is_empty() => "The employee owes nothing.\n"
     :nothing => "These deductions clear what the employee owes.\n"
     :await_more_pay => "{remainder} is left to recover from pay that isn't forecast yet.\n"
+    :collect => "{remainder} is left after the leaver's last pay. Collect it as it falls due.\n"
     :invoice => "{remainder} is left after the leaver's last pay. Invoice it.\n"
     :write_off => "{remainder} is left after the leaver's last pay. It's small, so write it off.\n"
     :await_ruling if schedule.installments.is_empty() => "Only what's disputed is left.\n"

@@ -1,6 +1,8 @@
 // Whole cases with agreements, disputes and repayment plans.
+import json
 import ./case_file { Case, CaseError, Outcome }
 import ./deductions { Installment }
+import ./json_report
 import ./ledger { Balance }
 import ./recovery { Schedule }
 import ./statement
@@ -174,4 +176,75 @@ test "a debt that's all disputed has no deductions, and isn't called nothing" {
     760.00 is disputed, and is held back until a ruling.
 
     """)
+}
+
+fn plan(first_due: Str, installment: Str) -> Text {
+  `{"type": "repayment_plan", "first_due": "DAY", "installment": SUM}`
+    .replace("DAY", first_due)
+    .replace("SUM", installment)
+}
+
+fn dues_after(events: [Str]) -> List<Text> {
+  case_with(events).work_out().schedule.dues.map(due => "{due.on} {due.amount}")
+}
+
+test "what's received after a plan pays its earliest dues" {
+  outcome =
+    case_with([leave, received("60"), plan("2027-01-31", "200"), received("250")]).work_out()
+  expect json.parse(json_report.write(outcome)).at("schedule").json()
+    == `{"installments":[],"remainder":450.00,"next_step":"collect","disputed":0.00,"dues":[`
+      + `{"on":"2027-02-28","amount":150.00},{"on":"2027-03-31","amount":200.00},`
+      + `{"on":"2027-04-30","amount":100.00}]}`
+  expect statement.write(outcome).ends_with("""
+
+    Due on      Amount
+    2027-02-28  150.00
+    2027-03-31  200.00
+    2027-04-30  100.00
+
+    450.00 is left after the leaver's last pay. Collect it as it falls due.
+
+    """)
+}
+
+test "a dispute shortens a plan from its end, and what's left is collected however small" {
+  var case = case_with([
+    leave,
+    plan("2027-02-15", "250"),
+    received("500"),
+    dispute_400.replace("400", "240"),
+  ])
+  case.permitted_deductions.write_off_up_to = 300
+  schedule = case.work_out().schedule
+  expect schedule.remainder == 20 and schedule.disputed == 240 and schedule.next_step == :collect
+  expect schedule.dues.map(due => "{due.on} {due.amount}") == ["2027-04-15 20.00"]
+}
+
+test "a later plan starts afresh, and a later notice keeps the plan" {
+  first = plan("2027-01-08", "300")
+  expect dues_after([leave, first, received("360"), plan("2027-06-01", "250")])
+    == ["2027-06-01 250.00", "2027-07-01 150.00"]
+  expect dues_after([leave, first, received("100"), leave.replace("01-15", "01-31")])
+    == ["2027-01-08 200.00", "2027-02-08 212.00"]
+}
+
+test "a plan is refused for someone who stays, with no installment, or before the claim" {
+  expect_refused([plan("2027-01-31", "1")], "a repayment plan is only for someone who is leaving")
+  expect_refused([leave, plan("2027-01-31", "0")], "a repayment plan's installment must be above 0")
+  expect_refused(
+    [leave, plan("2027-01-07", "1")],
+    "the due of 2027-01-07 is earlier than the claim",
+  )
+}
+
+test "a case is refused just if a due that's left would fall after the year 9999" {
+  late = plan("9999-12-31", "700")
+  expect case_with([leave, plan("2027-01-31", "1"), late, received("1")])
+    .work_out() fails CaseError.refused_event(
+      3,
+      "a due of the repayment plan would fall after the year 9999",
+    )
+  expect dues_after([leave, late, dispute_400]) == ["9999-12-31 360.00"]
+  expect dues_after([leave, late, received("760")]) == []
+  expect dues_after([leave, late, plan("2027-01-31", "760")]) == ["2027-01-31 760.00"]
 }
