@@ -1,5 +1,5 @@
 #!/usr/bin/env python3
-"""Runs the built program on 100,000 slips, and on pay and changes up to the calendar's end."""
+"""Runs the built program on 100,000 slips, and on pay, changes and terms to the calendar's end."""
 import datetime
 import json
 import os
@@ -70,3 +70,24 @@ case["future_pay"][0].update(on="2027-01-31", interval="month_end", times=months
 schedule = json.loads(run("--json"))["schedule"]
 assert schedule["installments"][-1]["on"] == "9999-12-31"
 assert schedule["remainder"] == SLIPS * 152 - months * 7
+
+# Each week has its own agreement, and they're given from the last week back. The first half of the
+# weeks are recorded, and the rest planned.
+del case["permitted_deductions"]["changes"]
+case["future_pay"][0].update(on=str(claimed_on), interval="week", times=weeks)
+pay_days = [change["from"] for change in changes]
+case["events"] = [
+    {"type": "agreement", "from": day, "until": day, "installment": 3} for day in reversed(pay_days)
+] + [{"type": "pay", "on": day, "net": 610, "recovered": 3} for day in pay_days[: weeks // 2]]
+assert json.loads(run("--json"))["schedule"]["remainder"] == SLIPS * 152 - weeks * 3
+
+# A leaver pays 1.00 a month up to the calendar's last, and disputes the rest.
+disputed = SLIPS * 152 - months
+case["events"] = [
+    {"type": "leaving", "last_day": "2027-01-01"},
+    {"type": "repayment_plan", "first_due": "2027-01-31", "installment": 1},
+    {"type": "dispute", "amount": disputed},
+]
+schedule = json.loads(run("--json"))["schedule"]
+assert len(schedule["dues"]) == months and schedule["dues"][-1] == {"on": "9999-12-31", "amount": 1}
+assert run().endswith(f"{disputed:,}.00 is disputed, and is held back until a ruling.\n")
