@@ -190,8 +190,11 @@ fn apply(edit progress: Recovery, event: Event, permitted: DeductionTable) {
   }
 
   match event {
-    :pay(paid) =>
-      progress.record_pay(permitted.ranked(paid.on, paid.net, paid.deductions), paid.recovered)
+    :pay(paid) => {
+      pay = permitted.ranked(paid.on, paid.net, paid.deductions)
+      progress.record_pay(pay, paid.recovered)
+      proof fair_is_permitted(permitted, progress, pay, progress.history[progress.history.size - 1])
+    }
     :received(settled) => progress.settle(settled.party, :recovered, settled.amount)
     :written_off(settled) => progress.settle(settled.party, :written_off, settled.amount)
     :leaving(notice) => {

@@ -20,10 +20,22 @@ proof fn expected_pay_is_allowed(
       case.allows(planned)
     }
   } by {
-    limits = progress.limits_for(pay.on)
-    prove every amounts: Deductions {
-      if case.permitted_deductions.is_ranking(pay, pay.net, amounts) {
-        case.permitted_deductions.permits(planned, pay.net, amounts, limits.percent)
+    fair_is_permitted(case.permitted_deductions, progress, pay, planned)
+  }
+}
+
+proof fn fair_is_permitted(
+  permitted: DeductionTable,
+  progress: Recovery,
+  pay: Pay,
+  taken: Installment,
+) {
+  spec limits = progress.limits_for(pay.on)
+
+  claim if permitted.gives(progress.policy) and taken.is_fair(pay, limits) {
+    every amounts: Deductions {
+      if permitted.is_ranking(pay, pay.net, amounts) {
+        permitted.permits(taken, pay.net, amounts, limits.percent)
       }
     }
   }

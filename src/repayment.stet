@@ -28,14 +28,19 @@ pub spec fn Repayment.fits(self, remainder: Money) -> Bool {
 // Whether the dues start at the first that isn't paid, and follow monthly. Each is the unpaid part
 // of an installment, but the last may be less.
 pub spec fn Repayment.asks_for(self, dues: [Due]) -> Bool {
-  installment = @plan.installment.units
+  first_month = month_number(@plan.first_due) + @paid.units / @plan.installment.units
   every at, due in dues {
-    unpaid = if at == 0 { installment - @paid.units % installment } else { installment }
-    month_number(due.on) == month_number(@plan.first_due) + @paid.units / installment + at
+    month_number(due.on) == first_month + at
       and due.on == due.on.with_day(@plan.first_due.day)
-      and 0 < due.amount.units <= unpaid
-      and (due.amount.units == unpaid or at == dues.size - 1)
+      and 0 < due.amount.units <= @unpaid_cents(at)
+      and (due.amount.units == @unpaid_cents(at) or at == dues.size - 1)
   }
+}
+
+// Only the first due that's listed can have been paid in part.
+spec fn Repayment.unpaid_cents(self, at: Int) -> Int {
+  installment = @plan.installment.units
+  if at == 0 { installment - @paid.units % installment } else { installment }
 }
 
 // Splits the remainder into the dues that are still to be paid.
@@ -50,6 +55,16 @@ pub fn Repayment.dues(self, remainder: Money) -> List<Due> fails PastTheCalendar
   var dues = List<Due>(), left = remainder
   var unpaid: Money = installment - Amount.units(@paid.units % installment.units)
   while left > 0 {
+    decreases left.units
+    invariant dues.sum(due => due.amount) + left == remainder and @asks_for(dues)
+    invariant unpaid.units == @unpaid_cents(dues.size)
+    invariant if left > 0 {
+      (@paid + remainder - left + unpaid).units == (paid_dues + dues.size + 1) * installment.units
+        and every at, due in dues { due.amount.units == @unpaid_cents(at) }
+    }
+
+    invariant left > 0 or @fits(remainder)
+
     // Counting from the first due brings the 31st back after a shorter month.
     on = @plan.first_due.plus_months(paid_dues + dues.size) else fail PastTheCalendar {}
     amount = min(unpaid, left)
