@@ -248,3 +248,21 @@ test "a case is refused just if a due that's left would fall after the year 9999
   expect dues_after([leave, late, received("760")]) == []
   expect dues_after([leave, late, plan("2027-01-31", "760")]) == ["2027-01-31 760.00"]
 }
+
+test "a case is accepted if planned deductions bring its dues within the calendar" {
+  late = plan("9999-12-31", "512")
+  expect dues_after([leave.replace("01-15", "01-31"), late]) == ["9999-12-31 512.00"]
+  expect dues_after([leave, late]) fails CaseError.refused_event(2, _)
+}
+
+test "a negative amount or an unknown name in a new event is refused as it's read" {
+  event = each(
+    agree_150.replace("150", "-150"),
+    agree_150.replace("}", `, "to": "2027-03-31"}`),
+    dispute_400.replace("400", "-400"),
+    `{"type": "ruling", "waived": -1}`,
+    `{"type": "ruling", "waved": 1}`,
+    plan("2027-01-31", "-1"),
+  )
+  expect case_with([event]) fails json.Error { path, .. } and path.starts_with("events[0]")
+}
