@@ -70,7 +70,7 @@ The brief names no country, so the law comes in through the employer's tables.
   someone who has had their final pay, give the last day alone.
 - A leaver's small remainder is only proposed as a write-off. It's outstanding until one is recorded.
 - An agreement may start before the claim, if no pay is recorded yet. What the limits cut from an
-  installment isn't caught up later.
+  installment isn't caught up later, and a paused day is listed with 0.00.
 - Only the pay that a leaver's latest notice names as final is free of agreements. With no `final_pay`,
   they hold up to the last day.
 - The schedule stops once all that's undisputed is planned, so no pay day is listed for disputed money.
@@ -83,4 +83,6 @@ The brief names no country, so the law comes in through the employer's tables.
   no remainder to collect, refuses no case. The refusal names the latest plan's event.
 - No amount may be above 1,000,000,000,000. Nor may a slip's gross, a day's deductions, or the total
   overpaid or underpaid.
+- A negative amount in an event is refused as the file is read, so the message gives its path, such as
+  `events[0].amount`, in place of the event's number.
 - A deduction with no priority is refused, and so is a name in the case file that isn't known.

@@ -4,7 +4,7 @@ A library, with a small command, that turns a payroll overpayment into a fair re
 the pay slips, the correct pay and the employer's tables, it works out what the employee really
 received in excess, what the tax office and the pension fund can give back, and what is too old to
 claim. It offsets underpayments, schedules deductions from future pay, and revises them if the
-employee leaves.
+employee agrees an installment, disputes a part, or leaves.
 
     stet build                                 # writes tmp/main
     tmp/main examples/allowance.json           # a statement for people
@@ -31,6 +31,10 @@ becomes `import payroll/recovery/slips`. The library reads no files and no clock
 | `recovery.record_pay(pay, amount)` | record a deduction that was made |
 | `recovery.settle(party, how, amount)` | record a repayment, a reversal or a write-off |
 | `recovery.leave(leaving)` | record a last day and a final pay |
+| `recovery.agree(agreement)` | limit deductions to an installment, or pause them |
+| `recovery.dispute(amount)` | hold back a part of what the employee owes |
+| `recovery.record_ruling(ruling)` | waive or release what's disputed |
+| `recovery.plan_repayment(plan)` | have a leaver pay the remainder monthly |
 | `Case.parse(json).work_out()` | do all of that from a case file |
 
 The rules on the dates of tax years, changes and month-end runs are in their types. `Case.parse` refuses
@@ -68,7 +72,7 @@ Amounts have two decimal places, and percentages four. A name in *italics* may b
   default) or `month_end`. `month` keeps the day of `on`. `month_end` falls on each month's last day,
   and is refused unless `on` is one.
   Days before the claim are skipped. For a leaver, forecast all pay up to the last day, since whatever
-  the forecast doesn't cover is invoiced or proposed as a write-off.
+  the forecast doesn't cover is collected, invoiced or proposed as a write-off.
 - *`events`*, in the order that they happened. Add one and run the case again to revise the schedule.
 
   | `type` | Fields |
@@ -76,6 +80,24 @@ Amounts have two decimal places, and percentages four. A name in *italics* may b
   | `pay` | `on`, `net`, *`deductions`*, `recovered`. The deductions are those that were due, before any gave way. If the pay went out on another day, give the date that it has in the forecast or the notice, so that it takes that day's place |
   | `received`, `written_off` | `party` (`employee`, `tax_office` or `pension_fund`), `amount` |
   | `leaving` | `last_day`, and *`final_pay`* with `on`, `net` and *`deductions`* |
+  | `agreement` | `from`, `installment`, *`until`*. No pay dated `from` to `until`, both included, gives more than the installment, apart from a leaver's final pay. Where several cover a day, the last one given applies, so an installment of 0 is a pause. It's refused if `until` is before `from`, or `from` isn't after the last recorded pay |
+  | `dispute` | `amount`, which adds to what's disputed, up to what the employee owes. That stays outstanding, and no deduction, receipt or write-off can take it |
+  | `ruling` | *`waived`*, which is written off, and *`released`*, which can be recovered again. Together they can't be more than is disputed, and the rest stays disputed |
+  | `repayment_plan` | `first_due`, on or after the claim, and an `installment` above 0. It needs an earlier `leaving`, and replaces any earlier plan. The remainder falls due monthly, as the interval `month` does. What's then `received` from the employee pays the earliest dues, and any other change moves the plan's end. The case is refused if a due would fall after the year 9999 |
+
+## The schedule
+It has the planned `installments`, the `remainder` that they leave, what's `disputed`, and a plan's
+unpaid `dues`, each with `on` and `amount`. The remainder leaves out what's disputed. `next_step` is the
+first of these that fits:
+
+| `next_step` | When |
+|-|-|
+| `await_ruling` | there's no remainder, and something is disputed |
+| `nothing` | there's no remainder |
+| `await_more_pay` | the employee isn't leaving |
+| `collect` | there's a repayment plan. No other step has dues |
+| `write_off` | the remainder and what's disputed are together at most `write_off_up_to` |
+| `invoice` | otherwise |
 
 ## What's proved
 These hold for every input that the library accepts, both for its calls and for a whole case, where
@@ -103,34 +125,46 @@ they're stated in terms of the case's own tables, pay and events. They're about 
 - It displaces only deductions that rank strictly lower, from the lowest up, and no further than the
   protected amount needs. For recorded pay, the displaced amounts and the take-home are what payroll
   should have made them. The library isn't told whether it did.
+- It's no more than the installment of the last agreement that covers its day, unless it's from that
+  final pay. No agreement loosens the limits above, or covers pay that was already recorded.
 - A change of limits leaves those of every earlier day as they were.
 - Nothing is planned or recorded before the claim, twice for one date, or after the final pay of a
   known leaver, which for one who has none means after the last day.
-- Each forecast pay that's still to come gives all that the limits allow, until the debt is cleared.
-  For a leaver, that means the forecast up to the last day, and the final pay.
-- The planned deductions and the remainder add up to what the employee owes, and only a leaver's
-  remainder is invoiced or proposed as a write-off.
-- `schedule` accepts every forecast that's in date order, unless a day's deductions are too large.
+- Each forecast pay that's still to come gives all that the limits and the agreements allow, until
+  all that's undisputed is taken. For a leaver, that means the forecast up to the last day, and the
+  final pay.
+- `schedule` accepts every forecast that's in date order, unless a day's deductions are too large, or
+  a plan couldn't collect all that's undisputed by the end of the year 9999.
+
+**Disputes and dues**
+- What's disputed is the disputes less the rulings, and is still outstanding after every event. So
+  nothing but a ruling lets it be deducted, received or written off.
+- The planned deductions, the remainder and what's disputed add up to what the employee owes, and
+  `next_step` follows the table above. So nothing that's disputed is planned, invoiced or collected.
+- Dues add up to the remainder. They fall monthly under the latest plan, from the first that the
+  employee's receipts since then haven't paid. Each is the unpaid part of an installment, and only
+  the last may be less.
 
 **The books**
 - Recovered (which includes the offset), written-off and outstanding amounts add up to the overpayment
   exactly, after any events. Each event is booked once, as what it is, to the party that it names.
-- `record_pay`, `settle` and `leave` accept every event that keeps the rules, and one that they refuse
-  changes nothing.
+- Each call that records an event accepts it just if it keeps the rules, and one that's refused changes
+  nothing.
 - The JSON report reads back as the outcome's own figures, with each party's under its name, and its
   balances add up to the overpayment.
 
 ## What's only tested
 The proofs start from a case that has been read, and stop at the outcome and the text of its JSON.
 - Reading case files, the names in the JSON, the statement, the messages and the command itself.
-- That `work_out` accepts every valid case.
+- That `work_out` accepts every valid case, such as one whose dues end by the year 9999 only because
+  deductions are planned.
 - That a whole case, run again with a change of limits, has the same deductions before that change.
 - How the offset is divided among the parties.
 - Which of two lower deductions gives way first in a tie, and that none is listed as displaced twice.
 - That nothing panics. Sums and ranges that the compiler can't prove are checked at run time.
 - Speed. A case with 100,000 slips and 400,000 pay days takes about a second, even if the limits
-  change on each. Memory grows with the number of forecast days times their deductions, even after the
-  debt is cleared.
+  or the agreement change on each. Memory grows with the number of forecast days times their
+  deductions, even after the debt is cleared.
 
 Slow, plain models check the assessment on drawn bands, dates and tolerances, and whole cases and their
 statements on drawn ranks, changes of limits, pay and events.
