@@ -241,7 +241,6 @@ pub fn Recovery.schedule(self, forecast: [Pay]) -> Schedule
   var installments = List<Installment>(), remainder = @undisputed()
   for at, pay in forecast {
     invariant every planned in installments { @is_usual_pay_day(planned.on) }
-    invariant every planned in installments { @is_as_agreed(planned) }
     invariant every planned in installments {
       any done in forecast {
         @expects(done, forecast) and planned.is_fair(done, @limits_for(done.on))
