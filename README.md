@@ -125,8 +125,9 @@ they're stated in terms of the case's own tables, pay and events. They're about 
 - It displaces only deductions that rank strictly lower, from the lowest up, and no further than the
   protected amount needs. For recorded pay, the displaced amounts and the take-home are what payroll
   should have made them. The library isn't told whether it did.
-- It's no more than the installment of the last agreement that covers its day, unless it's from that
-  final pay. No agreement loosens the limits above, or covers pay that was already recorded.
+- It's no more than the installment of the last agreement that covers its day, unless the latest notice
+  at the time names that day as the final pay. No agreement loosens the limits above, or covers pay
+  that was already recorded.
 - A change of limits leaves those of every earlier day as they were.
 - Nothing is planned or recorded before the claim, twice for one date, or after the final pay of a
   known leaver, which for one who has none means after the last day.
