@@ -15,11 +15,14 @@ None.
 8. Every deduction, planned or recorded, keeps to the protected amount and the percentage in force on
    its own day.
 9. A change of limits never alters or refuses a deduction from before it.
-10. Apart from my final pay, no deduction is more than I agreed for its day, and no agreement lets more
-    be taken than the limits allow.
+10. Apart from my final pay, a deduction is above my installment for its day only if it leaves nothing
+    more to deduct, and then by no more than my `sweep`. A pause takes nothing, and no agreement lets
+    more be taken than the limits allow.
 11. What I dispute is never deducted, invoiced, collected or written off before a ruling.
 12. The planned deductions, the remainder and what's disputed add up to what I owe, and any dues add up
     to the remainder.
+13. If my pay is as forecast, each planned deduction can be recorded in turn, just as it was planned.
+14. Without a `sweep`, every answer is as it would be if there were no such thing.
 
 ## Other rules
 The brief names no country, so the law comes in through the employer's tables.
@@ -70,7 +73,14 @@ The brief names no country, so the law comes in through the employer's tables.
   someone who has had their final pay, give the last day alone.
 - A leaver's small remainder is only proposed as a write-off. It's outstanding until one is recorded.
 - An agreement may start before the claim, if no pay is recorded yet. What the limits cut from an
-  installment isn't caught up later, and a paused day is listed with 0.00.
+  installment isn't caught up later, except by a sweep, and a paused day is listed with 0.00.
+- A sweep takes all of the rest or none of it. If the day's limits don't allow it all, the day gives no
+  more than its installment, and a later day may sweep. Like any deduction, a sweep may displace lower
+  ones, and it takes a rest that would otherwise be written off or fall due under a plan.
+- A sweep is judged on what's undisputed at the time. A later ruling doesn't undo it, and what that
+  releases is deducted in installments again, with another sweep if one fits.
+- The refusal of a recorded deduction names the most that could be recorded below it. With an
+  installment of 150 and a rest of 160 that can be swept, that's 150 for 155, and 160 for 161.
 - Only the pay that a leaver's latest notice names as final is free of agreements. With no `final_pay`,
   they hold up to the last day.
 - The schedule stops once all that's undisputed is planned, so no pay day is listed for disputed money.
