@@ -22,16 +22,17 @@ test "agreements reach both ends of the calendar" {
 
 type Offset = Int where 0 <= it <= 20
 
-test "each day has the installment of the last agreement that covers it" (
+test "each day has the installment and the sweep of the last agreement that covers it" (
   start: u16,
-  drawn: List<(Offset, Offset?, Money)>,
+  drawn: List<(Offset, Offset?, Money, Money)>,
 ) {
   days = List.filled_by(21, offset => Date.from_day_number(Int(start) + offset))
-  var agreed = Agreements.new(), expected = List<Money?>.filled(days.size, none)
-  for (from, until, installment) in drawn {
-    agreed.add(Agreement { from: days[from], installment, until: until.map(at => days[at]) })
-    for at in from..=(until else 20) { expected[at] = installment }
+  var agreed = Agreements.new(), expected = List<Terms?>.filled(days.size, none)
+  for (from, until, installment, sweep) in drawn {
+    agreed.add(Agreement { from: days[from], installment, until: until.map(at => days[at]), sweep })
+    for at in from..=(until else 20) { expected[at] = Terms { installment, sweep } }
   }
 
-  expect days.map(on => agreed.on(on)) == expected
+  expect days.map(on => agreed.terms_on(on)) == expected
+  expect days.map(on => agreed.on(on)) == expected.map(terms => terms?.installment)
 }

@@ -122,8 +122,8 @@ spec fn is_as_agreed(taken: Installment, events: [Event]) -> Bool {
     return true
   }
 
-  installment = agreements.agreed_for(agreements_in(events), taken.on) else return true
-  taken.recovery <= installment
+  terms = agreements.agreed_for(agreements_in(events), taken.on) else return true
+  taken.recovery <= terms.installment
 }
 
 spec fn last_plan(events: [Event]) -> Plan? {

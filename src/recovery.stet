@@ -120,7 +120,7 @@ pub spec fn Recovery.limits_for(self, on: Date) -> Limits {
 // The installment that limits this day's deduction. None does on a leaver's final pay.
 pub spec fn Recovery.installment_for(self, on: Date) -> Money? {
   is_final = @leaving is some(leaving) and leaving.final_pay is some(pay) and pay.on == on
-  if is_final { none } else { agreements.agreed_for(@agreed.given, on) }
+  if is_final { none } else { agreements.agreed_for(@agreed.given, on)?.installment }
 }
 
 // The most that both the limits and the agreements let be taken from this pay.

@@ -259,6 +259,7 @@ test "a negative amount or an unknown name in a new event is refused as it's rea
   event = each(
     agree_150.replace("150", "-150"),
     agree_150.replace("}", `, "to": "2027-03-31"}`),
+    agree_150.replace("}", `, "sweep": -0.01}`),
     dispute_400.replace("400", "-400"),
     `{"type": "ruling", "waived": -1}`,
     `{"type": "ruling", "waved": 1}`,
