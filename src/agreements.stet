@@ -11,6 +11,12 @@ pub data Agreement { from: Date, installment: Money, until: Date? = none, sweep:
 // What an agreement says of each day that it covers.
 pub data Terms { installment: Money, sweep: Money }
 
+// Whether all of `rest` may be taken at once, though it's above the installment. A pause never
+// sweeps.
+pub fn Terms.can_sweep(self, rest: Money) -> Bool {
+  @installment > 0 and 0 < rest - @installment <= @sweep
+}
+
 pub spec fn Agreement.covers(self, day: Date) -> Bool {
   @from <= day and not (@until is some(last) and last < day)
 }

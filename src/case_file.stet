@@ -133,7 +133,10 @@ pub fn Case.work_out(self) -> Outcome
 
   // Apart from a final pay, none is more than the case's agreements give for its day.
   claim if succeeds {
-    every planned in result.schedule.installments { is_as_agreed(planned, @events) }
+    every at, planned in result.schedule.installments {
+      is_last = at == result.schedule.installments.size - 1
+      is_as_agreed(planned, @events, is_last and result.schedule.remainder == 0)
+    }
   }
 
   // The plan is that of the recovery after all the events, so `schedule`'s claims hold of it too.
@@ -147,7 +150,7 @@ pub fn Case.work_out(self) -> Outcome
 
   // The recorded deductions are those of the pay events, and each was permitted and agreed.
   claim if succeeds {
-    records(result.recovery.history, @events, @permitted_deductions)
+    records(result.recovery.history, @events, @permitted_deductions, result.assessment)
   }
 
   assessed = assessment.assess(@slips, @tables, @claimed_on)
@@ -161,7 +164,7 @@ pub fn Case.work_out(self) -> Outcome
     invariant progress.disputed.units == disputed_after(@events[..index])
     invariant every count in 0..=index { spares_disputed(assessed, @events[..count]) }
     invariant follows_last_plan(progress.repayment, @events[..index])
-    invariant records(progress.history, @events[..index], permitted)
+    invariant records(progress.history, @events[..index], permitted, assessed)
 
     apply(edit progress, event, permitted) catch e {
       fail CaseError.refused_event(index + 1, "{e}")

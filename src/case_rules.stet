@@ -26,11 +26,15 @@ spec fn disputed_after(events: [Event]) -> Int {
   })
 }
 
-// Whether all that's disputed after these events is still outstanding.
-spec fn spares_disputed(assessed: Assessment, events: [Event]) -> Bool {
+spec fn owed_after(assessed: Assessment, events: [Event]) -> Int {
   recovered = events.sum(event => event.recovered_from(:employee))
   written_off = events.sum(event => event.written_off_for(:employee))
-  0 <= disputed_after(events) <= assessed.employee.claimable.units - recovered - written_off
+  assessed.employee.claimable.units - recovered - written_off
+}
+
+// Whether all that's disputed after these events is still outstanding.
+spec fn spares_disputed(assessed: Assessment, events: [Event]) -> Bool {
+  0 <= disputed_after(events) <= owed_after(assessed, events)
 }
 
 spec fn is_booked(books: Ledger, assessed: Assessment, events: [Event]) -> Bool {
@@ -117,13 +121,16 @@ spec fn agreements_in(events: [Event]) -> [Agreement] {
 }
 
 // Whether this is from the final pay, or else keeps to the agreement that applies on its day.
-spec fn is_as_agreed(taken: Installment, events: [Event]) -> Bool {
+spec fn is_as_agreed(taken: Installment, events: [Event], leaves_nothing: Bool) -> Bool {
   if last_notice(events) is some(notice) and notice.final_pay is some(pay) and pay.on == taken.on {
     return true
   }
 
   terms = agreements.agreed_for(agreements_in(events), taken.on) else return true
   taken.recovery <= terms.installment
+    or (leaves_nothing
+      and terms.installment > 0
+      and taken.recovery - terms.installment <= terms.sweep)
 }
 
 spec fn last_plan(events: [Event]) -> Plan? {
@@ -188,22 +195,28 @@ spec fn PayRun.is_pay_day(self, count: Int, on: Date) -> Bool {
 
 // Whether `history` has one installment for each pay event, in order, under the notice and the
 // agreements of the time, and no later agreement covers it.
-spec fn records(history: [Installment], events: [Event], permitted: DeductionTable) -> Bool {
+spec fn records(
+  history: [Installment],
+  events: [Event],
+  permitted: DeductionTable,
+  assessed: Assessment,
+) -> Bool {
   event = events.last() else return history.size == 0
   earlier = events[..events.size - 1]
   if event is :agreement(agreement) and any done in history { agreement.covers(done.on) } {
     return false
   }
 
-  :pay(paid) = event else return records(history, earlier, permitted)
+  :pay(paid) = event else return records(history, earlier, permitted, assessed)
   done = history.last() else return false
   notice = last_notice(earlier)
+  rest = owed_after(assessed, earlier) - disputed_after(earlier)
   done.on == paid.on
     and done.recovery == paid.recovered
     and is_payable(paid.on, notice)
-    and is_as_agreed(done, earlier)
+    and is_as_agreed(done, earlier, done.recovery.units == rest)
     and permitted.permits(done, paid.net, paid.deductions, permitted.percent_on(paid.on, notice))
-    and records(history[..history.size - 1], earlier, permitted)
+    and records(history[..history.size - 1], earlier, permitted, assessed)
 }
 
 // Whether `pay` is this net and these deductions, each with the rank that the table gives it.

@@ -4,7 +4,7 @@ pub module
 part recovery_terms
 
 import time { Date }
-import ./agreements { Agreement, Agreements }
+import ./agreements { Agreement, Agreements, Terms }
 import ./assessment { Assessment }
 import ./changes { Changes, Timeline }
 import ./deductions { Installment, Limits, Pay }
@@ -117,16 +117,23 @@ pub spec fn Recovery.limits_for(self, on: Date) -> Limits {
   usual
 }
 
-// The installment that limits this day's deduction. None does on a leaver's final pay.
-pub spec fn Recovery.installment_for(self, on: Date) -> Money? {
+// The agreed terms that limit this day's deduction. None do on a leaver's final pay.
+pub spec fn Recovery.terms_for(self, on: Date) -> Terms? {
   is_final = @leaving is some(leaving) and leaving.final_pay is some(pay) and pay.on == on
-  if is_final { none } else { agreements.agreed_for(@agreed.given, on)?.installment }
+  if is_final { none } else { agreements.agreed_for(@agreed.given, on) }
 }
 
-// The most that both the limits and the agreements let be taken from this pay.
+// The most that both the limits and the agreements let be taken from this pay, short of a sweep.
 pub spec fn Recovery.most_from(self, pay: Pay) -> Amount {
   most = pay.most_recoverable(@limits_for(pay.on))
-  if @installment_for(pay.on) is some(installment) { min(most, installment) } else { most }
+  if @terms_for(pay.on) is some(terms) { min(most, terms.installment) } else { most }
+}
+
+// Whether this pay can sweep up `rest`, which is all that's left to deduct.
+pub spec fn Recovery.sweeps(self, pay: Pay, rest: Money) -> Bool {
+  @terms_for(pay.on) is some(terms)
+    and 0 < terms.installment < rest <= terms.installment + terms.sweep
+    and rest <= pay.most_recoverable(@limits_for(pay.on))
 }
 
 // Whether this is the leaver's final pay, or a forecast day that leaving hasn't canceled.
@@ -189,9 +196,12 @@ pub fn Recovery.schedule(self, forecast: [Pay]) -> Schedule
     }
   }
 
-  // Apart from a final pay, none is more than was agreed for its day.
+  // Apart from a final pay, none is more than was agreed for its day. So only the last can be above
+  // its installment, and only if there's no remainder.
   claim if succeeds {
-    every planned in result.installments { @is_as_agreed(planned) }
+    every at, planned in result.installments {
+      @is_as_agreed(planned, at == result.installments.size - 1 and result.remainder == 0)
+    }
   }
 
   // Each such pay gives all that's allowed and agreed, unless only disputed money is left by then.
@@ -257,14 +267,14 @@ pub fn Recovery.schedule(self, forecast: [Pay]) -> Schedule
 
     if at > 0 and pay.on <= forecast[at - 1].on { fail PayError.out_of_order(pay.on) }
     if remainder > 0 and @is_usual_pay_day(pay.on) and @lateness(pay.on) is none {
-      installment = @deduct(pay, remainder)
+      installment = @deduct(pay, wanted: remainder, rest: remainder)
       remainder -= installment.recovery
       installments.push(installment)
     }
   }
 
   if remainder > 0 and @final_pay() is some(pay) and @lateness(pay.on) is none {
-    installment = @deduct(pay, remainder)
+    installment = @deduct(pay, wanted: remainder, rest: remainder)
     remainder -= installment.recovery
     installments.push(installment)
   }
@@ -277,9 +287,10 @@ spec fn Recovery.takes_most(self, installments: [Installment], pay: Pay) -> Bool
   any planned in installments { planned.on == pay.on and planned.recovery == @most_from(pay) }
 }
 
-spec fn Recovery.is_as_agreed(self, taken: Installment) -> Bool {
-  installment = @installment_for(taken.on) else return true
-  taken.recovery <= installment
+spec fn Recovery.is_as_agreed(self, taken: Installment, leaves_nothing: Bool) -> Bool {
+  terms = @terms_for(taken.on) else return true
+  extra: Money = if leaves_nothing and terms.installment > 0 { terms.sweep } else { 0 }
+  taken.recovery <= terms.installment + extra
 }
 
 // Records that the employee is leaving. A later call replaces this one.
@@ -296,7 +307,8 @@ pub fn Recovery.leave(edit self, take leaving: Leaving) fails PayError {
 }
 
 // Records that `amount` was recovered from this pay, which may differ from the forecast. The amount
-// may be less than the limits and the agreements allow, but not more.
+// may be less than the limits and the agreements allow, but not more. One that's above the
+// installment has to sweep up all that's undisputed.
 pub fn Recovery.record_pay(edit self, pay: Pay, amount: Money)
     fails PayError | ledger.NotOwed | money.TooLarge {
   claim if fails { self == old self }
@@ -311,7 +323,7 @@ pub fn Recovery.record_pay(edit self, pay: Pay, amount: Money)
       and @history == old @history + [last]
       and last.recovery == amount
       and last.is_fair(pay, @limits_for(pay.on))
-      and @is_as_agreed(last)
+      and @is_as_agreed(last, @undisputed() == 0)
   }
 
   // It's accepted just when the pay is still to come, and the amount is undisputed, allowed and
@@ -319,14 +331,16 @@ pub fn Recovery.record_pay(edit self, pay: Pay, amount: Money)
   claim succeeds
     == ((old self).is_still_paid_on(pay.on)
       and pay.deducted() <= money.max_money
-      and amount <= min((old self).undisputed(), @most_from(pay)))
+      and (amount <= min((old self).undisputed(), @most_from(pay))
+        or (amount == (old self).undisputed() and @sweeps(pay, amount))))
 
   if @lateness(pay.on) is some(reason) { fail reason }
   if @leaving is some(leaving) and pay.on > (leaving.final_pay?.on else leaving.last_day) {
     fail PayError.after_leaving(pay.on)
   }
 
-  installment = @deduct(pay, min(amount, @undisputed()))
+  rest = @undisputed()
+  installment = @deduct(pay, wanted: min(amount, rest), rest: rest)
   if installment.recovery < amount { fail PayError.too_much(pay.on, amount, installment.recovery) }
   @ledger.settle(:employee, :recovered, amount)
   @history.push(installment)
@@ -375,17 +389,27 @@ fn Recovery.is_usual_pay_day(self, on: Date) -> Bool {
   on <= leaving.last_day
 }
 
-// Recovers as much of `wanted` as the day's limits and its agreement allow.
-fn Recovery.deduct(self, pay: Pay, wanted: Money) -> Installment fails money.TooLarge {
+// Recovers as much of `wanted` as the day's limits and its agreement allow. `rest` is all that's
+// left to deduct, and a sweep takes the whole of it or doesn't happen.
+fn Recovery.deduct(self, pay: Pay, wanted: Money, rest: Money) -> Installment fails money.TooLarge {
   claim fails == (pay.deducted() > money.max_money)
   claim if succeeds {
-    result.is_fair(pay, @limits_for(pay.on)) and @is_as_agreed(result)
+    result.is_fair(pay, @limits_for(pay.on)) and @is_as_agreed(result, result.recovery == rest)
   }
 
-  claim if succeeds { result.recovery == min(wanted, @most_from(pay)) }
+  claim if succeeds {
+    result.recovery
+      == if wanted == rest and @sweeps(pay, rest) { rest } else { min(wanted, @most_from(pay)) }
+  }
 
-  installment: Money? = if @final_pay()?.on == pay.on { none } else { @agreed.on(pay.on) }
-  deductions.deduct(pay, @limits_on(pay.on), min(wanted, installment else wanted))
+  limits = @limits_on(pay.on)
+  terms: Terms? = if @final_pay()?.on == pay.on { none } else { @agreed.terms_on(pay.on) }
+  if wanted == rest and terms is some(agreed) and agreed.can_sweep(rest) {
+    swept = deductions.deduct(pay, limits, rest)
+    if swept.recovery == rest { return swept }
+  }
+
+  deductions.deduct(pay, limits, min(wanted, terms?.installment else wanted))
 }
 
 fn Recovery.limits_on(self, on: Date) -> Limits {

@@ -25,9 +25,7 @@ pub fn Recovery.agree(edit self, agreement: Agreement) fails AgreementError {
   claim self == Recovery { ..old self, agreed: @agreed }
 
   // No agreement reaches back to a deduction that has been made.
-  claim every done in @history {
-    @installment_for(done.on) == (old self).installment_for(done.on)
-  }
+  claim every done in @history { @terms_for(done.on) == (old self).terms_for(done.on) }
 
   if agreement.until is some(until) and until < agreement.from {
     fail AgreementError.ends_before_start(agreement.from, until)

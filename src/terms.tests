@@ -4,7 +4,9 @@ import ./case_file { Case, CaseError, Outcome }
 import ./deductions { Installment }
 import ./json_report
 import ./ledger { Balance }
+import ./money { Money }
 import ./recovery { Schedule }
+import ./repayment { Plan }
 import ./statement
 
 const month_ends = `{"on": "2027-01-31", "net": 2480, "interval": "month_end", "times": 12}`
@@ -266,4 +268,129 @@ test "a negative amount or an unknown name in a new event is refused as it's rea
     plan("2027-01-31", "-1"),
   )
   expect case_with([event]) fails json.Error { path, .. } and path.starts_with("events[0]")
+}
+
+const on_the_28th = `{"on": "2027-01-28", "net": 2480, "times": 12}`
+
+fn sweeping(sweep: Str) -> Text { agree_150.replace("}", `, "sweep": ` + sweep + "}") }
+
+fn paid(on: Str, recovered: Str, net: Str = "2480") -> Text {
+  `{"type": "pay", "on": "DAY", "net": NET, "recovered": SUM}`
+    .replace("DAY", on)
+    .replace("NET", net)
+    .replace("SUM", recovered)
+}
+
+fn amounts_planned(events: [Str], future_pay: Str = on_the_28th) -> List<Money> {
+  case_with(events, future_pay).work_out().schedule.installments.map(each => each.recovery)
+}
+
+test "a rest of the sweep or less is taken with the installment before it, in one row" {
+  schedule = case_with([sweeping(each("10", "1000000000000"))], on_the_28th).work_out().schedule
+  expect schedule.remainder == 0 and schedule.next_step == :nothing
+  expect summary(schedule.installments) == [
+    "2027-01-28 takes 150.00, leaves 2330.00",
+    "2027-02-28 takes 150.00, leaves 2330.00",
+    "2027-03-28 takes 150.00, leaves 2330.00",
+    "2027-04-28 takes 150.00, leaves 2330.00",
+    "2027-05-28 takes 160.00, leaves 2320.00",
+  ]
+}
+
+test "a rest above the sweep has a day of its own" {
+  expect amounts_planned([each(sweeping("9.99"), sweeping("0"), agree_150)])
+    == [150, 150, 150, 150, 150, 10]
+}
+
+test "a day whose limits can't cover all of the rest gives its installment, and no part of a sweep" {
+  events = [sweeping("25"), received("600")]
+  lean_then_usual = `{"on": "2027-01-15", "net": NET}, ` + on_the_28th
+  expect amounts_planned(events, lean_then_usual.replace("NET", "1960")) == [160]
+  expect amounts_planned(events, lean_then_usual.replace("NET", "1959.99")) == [150, 10]
+  expect amounts_planned(events, lean_then_usual.replace("NET", "1805")) == [5, 155]
+
+  // 10% of the pay is 248.00.
+  expect amounts_planned([sweeping("100"), received("512")]) == [248]
+  expect amounts_planned([sweeping("100"), received("511.99")]) == [150, 98.01]
+}
+
+test "a sweep displaces a lower deduction, and never a higher one" {
+  var case = case_with(
+    [sweeping("25"), received("600")],
+    `{"on": "2027-01-28", "net": 2480, "deductions": {"loan": 525}}`,
+  )
+  case.permitted_deductions.priorities["loan"] = 3
+  expect case.work_out().schedule.installments[0].displaced.map(part => part.amount) == [5]
+  expect summary(case.work_out().schedule.installments)
+    == ["2027-01-28 takes 160.00, leaves 1800.00"]
+
+  case.permitted_deductions.priorities["loan"] = 2
+  expect summary(case.work_out().schedule.installments)
+    == ["2027-01-28 takes 150.00, leaves 1805.00"]
+}
+
+test "a pause takes nothing, whatever its sweep" {
+  pause = `{"type": "agreement", "from": "2027-01-20", "installment": 0, "until": "2027-02-28", "sweep": 200}`
+  expect amounts_planned([sweeping("25"), received("600"), pause]) == [0, 0, 160]
+  expect_refused(
+    [sweeping("25"), received("600"), pause, paid("2027-01-28", "160")],
+    "at most 0.00 can be recovered from the pay of 2027-01-28, and not 160.00",
+  )
+}
+
+test "a later agreement doesn't inherit a sweep" {
+  expect amounts_planned([sweeping("25"), received("450"), agree_150.replace("01-08", "02-01")])
+    == [150, 150, 10]
+}
+
+test "what's disputed is no part of the rest, and what's released can be swept in its turn" {
+  var events: List<Text> = [sweeping("25"), dispute_400.replace("400", "440")]
+  schedule = case_with(events, on_the_28th).work_out().schedule
+  expect schedule.installments.map(each => each.recovery) == [150, 170]
+  expect schedule.remainder == 0 and schedule.disputed == 440
+  expect schedule.next_step == :await_ruling
+
+  events.push(paid("2027-01-28", "150"))
+  events.push(paid("2027-02-28", "170"))
+  events.push(`{"type": "ruling", "released": 320}`)
+  expect amounts_planned(events) == [150, 170]
+}
+
+test "a leaver's last usual pay sweeps what would be written off, collected or left to the final pay" {
+  last_day = leave.replace("01-15", "02-28")
+  notice =
+    each(last_day, last_day.replace("}", `, "final_pay": {"on": "2027-03-15", "net": 2480}}`))
+  var case = case_with([sweeping("25"), received("450"), notice], on_the_28th)
+  case.permitted_deductions.write_off_up_to = 20
+  if each(false, true) {
+    case.events.push(:repayment_plan(Plan { first_due: case.claimed_on, installment: 5 }))
+  }
+
+  schedule = case.work_out().schedule
+  expect schedule.installments.map(each => each.recovery) == [150, 160]
+  expect schedule.remainder == 0 and schedule.next_step == :nothing and schedule.dues == []
+}
+
+test "a recorded deduction may sweep, and needn't" {
+  before: List<Text> = [sweeping("25"), received("450"), paid("2027-01-28", "150")]
+  outcome = case_with(before + [paid("2027-02-28", "160")], on_the_28th).work_out()
+  expect summary(outcome.recovery.history)
+    == ["2027-01-28 takes 150.00, leaves 2330.00", "2027-02-28 takes 160.00, leaves 2320.00"]
+  expect outcome.recovery.ledger.employee
+    == Balance { recovered: 760, written_off: 0, outstanding: 0 }
+  expect outcome.schedule == Schedule { installments: [], remainder: 0, next_step: :nothing }
+  expect amounts_planned(before + [paid("2027-02-28", "150")]) == [10]
+}
+
+test "any other recorded deduction above the installment is refused" {
+  (sweep, net, amount, allowed) = each(
+    ("25", "2480", "155.00", "150.00"),
+    ("25", "2480", "160.01", "160.00"),
+    ("9.99", "2480", "160.00", "150.00"),
+    ("25", "1959.99", "160.00", "150.00"),
+  )
+  expect_refused(
+    [sweeping(sweep), received("600"), paid("2027-01-28", amount, net)],
+    "at most {allowed} can be recovered from the pay of 2027-01-28, and not {amount}",
+  )
 }
