@@ -11,7 +11,7 @@ import ./changes { Change }
 import ./deductions { Installment }
 import ./findings { Party }
 import ./money { Amount, Money, Rate }
-import ./recovery { NextStep, Ruling }
+import ./recovery { NextStep, Ruling, Schedule }
 import ./repayment { Due, Plan }
 import ./samples { day, sample_tables }
 import ./slips { Line, Slip }
@@ -99,7 +99,7 @@ fn Wage.deductions(self) -> Deductions {
 
 type Notice { last_week: Week, final_pay: (Week, Wage)? }
 
-type Deal { from: Week, until: Week?, installment: Small }
+type Deal { from: Week, until: Week?, installment: Small, sweep: Small }
 
 type Step =
   | pay(week: Week, wage: Wage, amount: Small)
@@ -134,6 +134,7 @@ fn Step.as_event(self) -> Event {
       from: date_of(deal.from),
       installment: cents(deal.installment),
       until: deal.until.map(week => date_of(week)),
+      sweep: cents(deal.sweep),
     })
     :dispute(amount) => :dispute(Disputed { amount: cents(amount) })
     :rule(waived, released) => :ruling(Ruling { waived: cents(waived), released: cents(released) })
@@ -165,7 +166,7 @@ type Model {
   first_open_week: Int = 0,
   notice: Notice? = none,
   history: List<Payday> = [],
-  agreed: Map<Int, Int> = Map(),  // the installment of each week that has one
+  agreed: Map<Int, Deal> = Map(),  // the agreement of each week that has one
   disputed: Int = 0,
   unpaid_cents: List<Date> = [],  // the day on which each is due, for as many as could be owed
 }
@@ -175,8 +176,8 @@ fn Model.final_pay(self) -> (Week, Wage)? { try (try @notice).final_pay }
 fn Model.has_plan(self) -> Bool { not @unpaid_cents.is_empty() }
 
 // Takes a cent at a time, until one more would break a rule. Then the lower deductions give up a
-// cent at a time, until the protected amount is left.
-fn Model.deduct(self, week: Int, wage: Wage, wanted: Int) -> Payday {
+// cent at a time, until the protected amount is left. `left` is all that there is to deduct.
+fn Model.deduct(self, week: Int, wage: Wage, wanted: Int, left: Int) -> Payday {
   terms = @terms.in_week(week)
   is_final = @final_pay() is some((final_week, _)) and final_week == week
   percent = if is_final { terms.final_percent else terms.percent } else { terms.percent }
@@ -186,8 +187,13 @@ fn Model.deduct(self, week: Int, wage: Wage, wanted: Int) -> Payday {
   }
 
   while recovery < wanted and recovery < spare and (recovery + 1) * 100 <= wage.net * percent {
-    if not is_final and @agreed.get(week) == recovery { break }
     recovery += 1
+  }
+
+  // What's above the installment is given back, unless it's a sweep.
+  if not is_final and @agreed.get(week) is some(deal) and recovery > deal.installment {
+    is_swept = deal.installment > 0 and left - deal.installment <= deal.sweep and recovery == left
+    if not is_swept { recovery = deal.installment }
   }
 
   var take_home = Int(wage.net) - recovery - wage.others.sum(amount => Int(amount))
@@ -209,7 +215,8 @@ fn Model.accepts(edit self, step: Step) -> Bool {
   match step {
     :pay(week, wage, amount) => {
       last_week = @final_pay()?.0 else @notice?.last_week else week
-      payday = @deduct(week, wage, min(amount, @owed[0] - @disputed))
+      left = @owed[0] - @disputed
+      payday = @deduct(week, wage, min(amount, left), left)
       if week < @first_open_week or week > last_week or payday.recovery < amount { return false }
       @owed[0] -= amount
       @recovered[0] += amount
@@ -230,7 +237,7 @@ fn Model.accepts(edit self, step: Step) -> Bool {
     :agree(deal) => {
       until = deal.until else 8
       if until < deal.from or @history.any(paid => paid.on >= date_of(deal.from)) { return false }
-      for week in deal.from..=until { @agreed[week] = deal.installment }
+      for week in deal.from..=until { @agreed[week] = deal }
     }
     :dispute(amount) => {
       if @disputed + amount > @owed[0] { return false }
@@ -259,12 +266,12 @@ fn Model.plan(self, wages: [Wage]) -> List<Payday> {
   for week in @first_open_week..=8 {
     if left == 0 { break }
     if @final_pay() is some((final_week, wage)) and final_week <= week {
-      if final_week == week { plan.push(@deduct(week, wage, left)) }
+      if final_week == week { plan.push(@deduct(week, wage, left, left)) }
       break
     }
 
     if @notice is some(notice) and week > notice.last_week { continue }
-    payday = @deduct(week, wages.get(week + 1) else continue, left)
+    payday = @deduct(week, wages.get(week + 1) else continue, left, left)
     left -= payday.recovery
     plan.push(payday)
   }
@@ -339,6 +346,67 @@ test "a case matches the model, after any events that follow a plan" (
     :repay(first_week, installment),
   ]
   expect_like_model(terms, wages, opening + steps)
+}
+
+// Drawn steps seldom leave so little that it can be swept. These leave 0.40 undisputed.
+fn near_the_end(installment: Small, sweep: Small) -> List<Step> {
+  [
+    :agree(Deal { from: 0, until: none, installment, sweep }),
+    :receive(:employee, 40),
+    :write_off(:employee, 40),
+    :dispute(32),
+  ]
+}
+
+test "a case matches the model, after any events that follow an agreement to sweep" (
+  terms: Terms,
+  wages: Wages,
+  installment: Small,
+  sweep: Small,
+  steps: Steps,
+) {
+  expect_like_model(terms, wages, near_the_end(installment, sweep) + steps)
+}
+
+test "a recorded deduction of about all that's left is accepted just if the model accepts it" (
+  terms: Terms,
+  wage: Wage,
+  installment: Small,
+  sweep: Small,
+) {
+  expect_like_model(terms, [], near_the_end(installment, sweep) + [:pay(0, wage, each(39, 40))])
+}
+
+test "if pay is as forecast, each planned deduction can be recorded in turn, just as planned" (
+  terms: Terms,
+  wages: Wages,
+  installment: Small,
+  sweep: Small,
+  steps: Steps,
+) {
+  (start, model) = played(terms, wages, each([], near_the_end(installment, sweep)) + steps)
+  var case = start
+  first = case.work_out()
+  planned = first.schedule.installments
+  for at, next in planned {
+    week = (next.on.day_number() - date_of(0).day_number()) / 7
+    wage = if model.final_pay() is some((final_week, last)) and final_week == week {
+      last
+    } else {
+      wages[week + 1]
+    }
+
+    case.events.push(:pay(PayEvent {
+      on: next.on,
+      net: cents(wage.net),
+      deductions: wage.deductions(),
+      recovered: next.recovery,
+    }))
+
+    outcome = case.work_out()
+    expect outcome.recovery.history == first.recovery.history + planned[..at + 1]
+    expect outcome.schedule == Schedule { ..first.schedule, installments: planned[at + 1..] }
+  }
 }
 
 fn expect_like_model(terms: Terms, wages: [Wage], steps: [Step]) {
