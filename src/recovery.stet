@@ -130,7 +130,7 @@ pub spec fn Recovery.most_from(self, pay: Pay) -> Amount {
 }
 
 // Whether this pay can sweep up `rest`, which is all that's left to deduct.
-pub spec fn Recovery.sweeps(self, pay: Pay, rest: Money) -> Bool {
+pub spec fn Recovery.sweeps(self, pay: Pay, rest: Amount) -> Bool {
   @terms_for(pay.on) is some(terms)
     and 0 < terms.installment < rest <= terms.installment + terms.sweep
     and rest <= pay.most_recoverable(@limits_for(pay.on))
@@ -215,6 +215,15 @@ pub fn Recovery.schedule(self, forecast: [Pay]) -> Schedule
     }
   }
 
+  // Each sweeps up what the earlier ones leave if it can, and otherwise gives what it would with no
+  // sweep.
+  claim if succeeds {
+    every at, planned in result.installments {
+      earlier = result.installments[..at].sum(installment => installment.recovery)
+      @takes_its_share(planned, @undisputed() - earlier, forecast)
+    }
+  }
+
   // Only a leaver's remainder is collected under a plan, or else invoiced, or written off if it's
   // small.
   claim if succeeds {
@@ -285,6 +294,19 @@ pub fn Recovery.schedule(self, forecast: [Pay]) -> Schedule
 
 spec fn Recovery.takes_most(self, installments: [Installment], pay: Pay) -> Bool {
   any planned in installments { planned.on == pay.on and planned.recovery == @most_from(pay) }
+}
+
+spec fn Recovery.takes_its_share(
+  self,
+  planned: Installment,
+  rest: Amount,
+  forecast: [Pay],
+) -> Bool {
+  any pay: Pay {
+    @expects(pay, forecast)
+      and pay.on == planned.on
+      and planned.recovery == if @sweeps(pay, rest) { rest } else { min(rest, @most_from(pay)) }
+  }
 }
 
 spec fn Recovery.is_as_agreed(self, taken: Installment, leaves_nothing: Bool) -> Bool {
