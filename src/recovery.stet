@@ -305,6 +305,7 @@ spec fn Recovery.takes_its_share(
   any pay: Pay {
     @expects(pay, forecast)
       and pay.on == planned.on
+      and pay.deducted() <= money.max_money
       and planned.recovery == if @sweeps(pay, rest) { rest } else { min(rest, @most_from(pay)) }
   }
 }
