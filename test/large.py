@@ -81,6 +81,14 @@ case["events"] = [
 ] + [{"type": "pay", "on": day, "net": 610, "recovered": 3} for day in pay_days[: weeks // 2]]
 assert json.loads(run("--json"))["schedule"]["remainder"] == SLIPS * 152 - weeks * 3
 
+# Every week may sweep, but the limits allow 10.00 at most, so only the calendar's last week does.
+for agreement in case["events"][:weeks]:
+    agreement["sweep"] = 1_000_000_000_000
+case["events"].append({"type": "dispute", "amount": SLIPS * 152 - weeks * 3 - 7})
+schedule = json.loads(run("--json"))["schedule"]
+assert schedule["remainder"] == 0
+assert [row["recovery"] for row in schedule["installments"]] == [3] * (weeks - weeks // 2 - 1) + [10]
+
 # A leaver pays 1.00 a month up to the calendar's last, and disputes the rest.
 disputed = SLIPS * 152 - months
 case["events"] = [
