@@ -1,6 +1,5 @@
 // Rules about several calls. Nothing runs this code, which is here to be proved.
 import ./deductions { Pay }
-import ./money
 import ./recovery { Recovery }
 
 // If the pay of the planned days is as forecast, each planned deduction can be recorded in turn,
@@ -16,8 +15,6 @@ pub fn can_record_as_planned(start: Recovery, forecast: [Pay], paid: [Pay]) -> B
 
   var progress = start
   for at, planned in plan.installments {
-    invariant progress.policy == start.policy and progress.claimed_on == start.claimed_on
-    invariant progress.leaving == start.leaving and progress.agreed == start.agreed
     invariant progress.undisputed()
       == start.undisputed() - plan.installments[..at].sum(done => done.recovery)
     invariant if at == 0 {
@@ -26,8 +23,8 @@ pub fn can_record_as_planned(start: Recovery, forecast: [Pay], paid: [Pay]) -> B
       progress.history.last()?.on == plan.installments[at - 1].on
     }
 
+    // Only one pay is expected on a day, so this is the one that the deduction was planned from.
     spec pay = paid[at]
-    spec rest = progress.undisputed()
     prove pay.on == planned.on and start.expects(pay, forecast)
     prove every i in 0..forecast.size {
       every j in 0..i { forecast[j].on < forecast[i].on }
@@ -37,12 +34,7 @@ pub fn can_record_as_planned(start: Recovery, forecast: [Pay], paid: [Pay]) -> B
       if start.expects(other, forecast) and other.on == pay.on { other == pay }
     }
 
-    prove pay.deducted() <= money.max_money
     prove progress.is_still_paid_on(pay.on)
-    prove planned.recovery
-      == if start.sweeps(pay, rest) { rest } else { min(rest, start.most_from(pay)) }
-    prove progress.sweeps(pay, rest) == start.sweeps(pay, rest)
-      and progress.most_from(pay) == start.most_from(pay)
     progress.record_pay(paid[at], planned.recovery) catch _ { return false }
   }
 
