@@ -22,7 +22,7 @@ None.
 12. The planned deductions, the remainder and what's disputed add up to what I owe, and any dues add up
     to the remainder.
 13. If my pay is as forecast, each planned deduction can be recorded in turn, just as it was planned.
-14. Without a `sweep`, every answer is as it would be if there were no such thing.
+14. A `sweep` that's 0 or left out changes no answer.
 
 ## Other rules
 The brief names no country, so the law comes in through the employer's tables.

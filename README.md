@@ -31,7 +31,7 @@ becomes `import payroll/recovery/slips`. The library reads no files and no clock
 | `recovery.record_pay(pay, amount)` | record a deduction that was made |
 | `recovery.settle(party, how, amount)` | record a repayment, a reversal or a write-off |
 | `recovery.leave(leaving)` | record a last day and a final pay |
-| `recovery.agree(agreement)` | limit deductions to an installment, or pause them |
+| `recovery.agree(agreement)` | limit deductions to an installment, with a sweep of a small rest, or pause them |
 | `recovery.dispute(amount)` | hold back a part of what the employee owes |
 | `recovery.record_ruling(ruling)` | waive or release what's disputed |
 | `recovery.plan_repayment(plan)` | have a leaver pay the remainder monthly |
@@ -80,7 +80,7 @@ Amounts have two decimal places, and percentages four. A name in *italics* may b
   | `pay` | `on`, `net`, *`deductions`*, `recovered`. The deductions are those that were due, before any gave way. If the pay went out on another day, give the date that it has in the forecast or the notice, so that it takes that day's place |
   | `received`, `written_off` | `party` (`employee`, `tax_office` or `pension_fund`), `amount` |
   | `leaving` | `last_day`, and *`final_pay`* with `on`, `net` and *`deductions`* |
-  | `agreement` | `from`, `installment`, *`until`*. No pay dated `from` to `until`, both included, gives more than the installment, apart from a leaver's final pay. Where several cover a day, the last one given applies, so an installment of 0 is a pause. It's refused if `until` is before `from`, or `from` isn't after the last recorded pay |
+  | `agreement` | `from`, `installment`, *`until`*, *`sweep`*. No pay dated `from` to `until`, both included, gives more than the installment, apart from a leaver's final pay and [a sweep](#the-schedule). Where several cover a day, the last one given applies, with its own `sweep`, which is 0 by default. An installment of 0 is a pause, and never sweeps. It's refused if `until` is before `from`, or `from` isn't after the last recorded pay |
   | `dispute` | `amount`, which adds to what's disputed, up to what the employee owes. That stays outstanding, and no deduction, receipt or write-off can take it |
   | `ruling` | *`waived`*, which is written off, and *`released`*, which can be recovered again. Together they can't be more than is disputed, and the rest stays disputed |
   | `repayment_plan` | `first_due`, on or after the claim, and an `installment` above 0. It needs an earlier `leaving`, and replaces any earlier plan. The remainder falls due monthly, as the interval `month` does. What's then `received` from the employee pays the earliest dues, and any other change moves the plan's end. The case is refused if a due would fall after the year 9999 |
@@ -98,6 +98,11 @@ first of these that fits:
 | `collect` | there's a repayment plan. No other step has dues |
 | `write_off` | the remainder and what's disputed are together at most `write_off_up_to` |
 | `invoice` | otherwise |
+
+Where a day's installment would leave the agreement's `sweep` or less to deduct, that day takes the
+rest too, if its limits allow all of it. So 760.00 at 150.00 a month, with a `sweep` of 10.00, ends with
+a fifth deduction of 160.00. What's disputed is no part of the rest. A recorded deduction may sweep on
+the same terms, and needn't.
 
 ## What's proved
 These hold for every input that the library accepts, both for its calls and for a whole case, where
@@ -125,15 +130,20 @@ they're stated in terms of the case's own tables, pay and events. They're about 
 - It displaces only deductions that rank strictly lower, from the lowest up, and no further than the
   protected amount needs. For recorded pay, the displaced amounts and the take-home are what payroll
   should have made them. The library isn't told whether it did.
-- It's no more than the installment of the last agreement that covers its day, unless the latest notice
-  at the time names that day as the final pay. No agreement loosens the limits above, or covers pay
-  that was already recorded.
+- It's above the installment of the last agreement that covers its day only if it leaves nothing
+  undisputed to deduct, and then by no more than that agreement's `sweep`. A pause takes nothing. The
+  one exception is a day that the latest notice at the time names as the final pay. No agreement
+  loosens the limits above, or covers pay that was already recorded.
 - A change of limits leaves those of every earlier day as they were.
 - Nothing is planned or recorded before the claim, twice for one date, or after the final pay of a
   known leaver, which for one who has none means after the last day.
 - Each forecast pay that's still to come gives all that the limits and the agreements allow, until
   all that's undisputed is taken. For a leaver, that means the forecast up to the last day, and the
   final pay.
+- A planned deduction sweeps whenever the rest is within the `sweep` and the day's limits. Any other is
+  the least of what's left, what the limits allow and any installment, whatever the `sweep`.
+- If pay is as forecast, `record_pay` accepts each planned amount in turn, and they leave the
+  schedule's remainder.
 - `schedule` accepts every forecast that's in date order, unless a day's deductions are too large, or
   a plan couldn't collect all that's undisputed by the end of the year 9999.
 
@@ -160,6 +170,8 @@ The proofs start from a case that has been read, and stop at the outcome and the
 - That `work_out` accepts every valid case, such as one whose dues end by the year 9999 only because
   deductions are planned.
 - That a whole case, run again with a change of limits, has the same deductions before that change.
+- That a whole case, run again with each planned deduction as a `pay` event, shows the same take-home
+  and displaced amounts as were planned, and keeps the rest of its schedule.
 - How the offset is divided among the parties.
 - Which of two lower deductions gives way first in a tie, and that none is listed as displaced twice.
 - That nothing panics. Sums and ranges that the compiler can't prove are checked at run time.
