@@ -105,16 +105,23 @@ a fifth deduction of 160.00. What's disputed is no part of the rest. A recorded 
 the same terms, and needn't.
 
 ## What's proved
-These hold for every input that the library accepts, both for its calls and for a whole case, where
-they're stated in terms of the case's own tables, pay and events. They're about calls that return.
+These hold for every input that the library accepts, both for its calls and for a whole case. A rule
+that's about a particular call is proved of that call alone. None covers a call that panics or never ends.
+
+The rules go by the dates and figures that are handed in. Nothing checks that a forecast is complete,
+that two dates aren't really the same pay, or that an event wasn't entered twice. Below, a *notice* is a
+`leaving` event, and the *final pay* is the one that the latest notice at the time names.
 
 **The claim**
-- The overpayment is the sum of what each line was paid too much. Its tax and pension follow from the
-  bands of the slip's year. On a slip that agrees with the bands, the net overpaid less the net
-  underpaid is just what the employee got beyond the correct net pay.
+- The overpayment is the sum of what each line was paid too much. Its tax and pension are what the
+  slip really withheld, less what the year's bands would take without the overpayment. They're never
+  negative, or more than the overpayment. So a slip that's off the bands, within the tolerance, can
+  change what the employee is asked for.
+- On a slip that agrees with the bands exactly, the net overpaid less the net underpaid is just what
+  the employee got beyond the correct net pay.
 - What each party is asked for or owed, and what's closed or too old, is just what the slips and the
   tables' dates and bases give. That includes counting the months of a time limit.
-- The report has one row for each wrong slip, oldest first, with that slip's own figures.
+- The assessment lists each wrong slip once, oldest first, with that slip's own figures.
 - The employee is never asked for pay that's too old, or for tax or pension that can be reversed.
 - The same slips and tables with a smaller `claim_months` never ask more of any party, or lower its
   arrears.
@@ -125,23 +132,25 @@ they're stated in terms of the case's own tables, pay and events. They're about 
 
 **The deductions**
 - A deduction, planned or recorded, keeps within the percentage in force on its own day. If it takes
-  anything, it leaves at least that day's protected amount. The final percentage applies only on the
-  day that a leaver's latest notice names as the final pay, so a new notice can bring it back.
-- It displaces only deductions that rank strictly lower, from the lowest up, and no further than the
-  protected amount needs. For recorded pay, the displaced amounts and the take-home are what payroll
-  should have made them. The library isn't told whether it did.
-- It's above the installment of the last agreement that covers its day only if it leaves nothing
-  undisputed to deduct, and then by no more than that agreement's `sweep`. A pause takes nothing. The
-  one exception is a day that the latest notice at the time names as the final pay. No agreement
-  loosens the limits above, or covers pay that was already recorded.
+  anything, it leaves at least that day's protected amount. The final percentage applies only to the
+  final pay, but a new notice can name a second one.
+- Other deductions give way to it only if they rank strictly lower, from the lowest up, and no further
+  than the protected amount needs. For recorded pay, the displaced amounts and the take-home are what
+  payroll should have made them. The library isn't told whether it did.
+- Apart from the final pay, a deduction keeps to the last agreement that covers its day. It's above the
+  installment only if it clears all that's undisputed, and then by no more than the `sweep`. A pause
+  takes nothing.
+- No agreement loosens the percentage, the protected amount or the ranks, or covers pay that was already
+  recorded.
 - A change of limits leaves those of every earlier day as they were.
-- Nothing is planned or recorded before the claim, twice for one date, or after the final pay of a
-  known leaver, which for one who has none means after the last day.
+- Nothing is planned or recorded before the claim, or twice for one date. Once there's a notice, nothing
+  more is planned or recorded after the final pay, or after the last day if there's no final pay.
 - Each forecast pay that's still to come gives all that the limits and the agreements allow, until
   all that's undisputed is taken. For a leaver, that means the forecast up to the last day, and the
   final pay.
-- A planned deduction sweeps whenever the rest is within the `sweep` and the day's limits. Any other is
-  the least of what's left, what the limits allow and any installment, whatever the `sweep`.
+- A planned deduction sweeps whenever an installment above 0 would leave the `sweep` or less, and the
+  day's limits allow both together. Otherwise it's the least of what's left to deduct, what the limits
+  allow and any installment.
 - If pay is as forecast, `record_pay` accepts each planned amount in turn, and they leave the
   schedule's remainder.
 - `schedule` accepts every forecast that's in date order, unless a day's deductions are too large, or
@@ -153,8 +162,8 @@ they're stated in terms of the case's own tables, pay and events. They're about 
 - The planned deductions, the remainder and what's disputed add up to what the employee owes, and
   `next_step` follows the table above. So nothing that's disputed is planned, invoiced or collected.
 - Dues add up to the remainder. They fall monthly under the latest plan, from the first that the
-  employee's receipts since then haven't paid. Each is the unpaid part of an installment, and only
-  the last may be less.
+  employee's receipts since then haven't paid. Each is a whole installment, except that the first may
+  be partly paid, and the last may be less.
 
 **The books**
 - Recovered (which includes the offset), written-off and outstanding amounts add up to the overpayment
@@ -170,8 +179,8 @@ The proofs start from a case that has been read, and stop at the outcome and the
 - That `work_out` accepts every valid case, such as one whose dues end by the year 9999 only because
   deductions are planned.
 - That a whole case, run again with a change of limits, has the same deductions before that change.
-- That a whole case, run again with each planned deduction as a `pay` event, shows the same take-home
-  and displaced amounts as were planned, and keeps the rest of its schedule.
+- That a whole case, run again with each planned deduction as a `pay` event, is accepted, shows the
+  same take-home and displaced amounts as were planned, and keeps the rest of its schedule.
 - How the offset is divided among the parties.
 - Which of two lower deductions gives way first in a tie, and that none is listed as displaced twice.
 - That nothing panics. Sums and ranges that the compiler can't prove are checked at run time.
