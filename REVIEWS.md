@@ -55,3 +55,51 @@ The owner has already settled these four, and they behave as described:
   a write-off (270.00 owed, last day 20 January, final pay 28 February).
 - A second final pay has the final percentage again: 680.00 twice, during a pause (2,000.00 owed).
 - Recovering 0.01 displaces 320.01 of savings, if 1,000.00 of savings is due.
+
+## 2027-01-09, at b6d4661: no bug found
+
+This review looked where the one above didn't.
+
+**What was tried**
+- 3,142 single changes to a case that has every field and event: each value replaced, and each name
+  dropped, repeated or put in capitals. None panicked, and no unknown or repeated field was accepted.
+- 10,000 drawn cases, of which 2,148 had an event refused. The rest gave the same answer with slips
+  shuffled, lines and tax years split, pay listed day by day, and all dates moved by up to 7,600 years.
+  Each amount in their statements matched the JSON's. The 24 given cases match too.
+- Another project's caller wrote 303 cases as JSON, read them back, and changed a copy of each recovery,
+  with the command's answers. `stet prove deps` and `stet release` pass in such a project.
+- Pipes that stall for 75 seconds or don't block, a byte order mark, other encodings, odd file names,
+  amounts in quotes, and line breaks or right-to-left marks in a deduction's kind.
+- 50,000 each of changes, ranks and notices together, 300,000 runs of pay, 5,000 bands on 20,000 slips,
+  and a file of 300 MB. Each took under a second.
+
+**More gaps for the owner to decide**
+
+These keep to README.md and NOTES.md too. The figures are as above, and the 760.00 is the net of five
+overpayments of 200.00.
+
+10. **A final pay that leaves out `deductions` loses those of the forecast day that it replaces.** The
+    forecast has 600.00 of child support, which ranks higher, and `final_percent` is 50. With a final pay
+    of only `on` and `net`, 680.00 is planned and the take-home is shown as 1,800.00. If the support is
+    still due, it's really 1,200.00, and only 80.00 is allowed. A `pay` event without `deductions`
+    likewise accepts 248.00. Should `deductions` be required where the forecast has some for that day?
+11. **A ruling has no date, so what it releases is planned on days that have passed.** All 760.00 is
+    disputed, and the employee leaves with a final pay on 28 February. No pay day is listed, so payroll
+    records none. Released in June, it's planned for January and February, with "These deductions clear
+    what the employee owes", and is never invoiced. Recording the final pay with 0 `recovered` cures that,
+    but no page says so. Under a repayment plan, released money gets past dues in the same way.
+12. **A waiver leaves the tax and pension to be reversed.** With all 760.00 disputed and waived, 190.00
+    is still claimed from the tax office and 50.00 from the fund. The employee keeps the pay, but loses
+    the contributions on it. For pay that's kept because it's too old, neither is reversed.
+13. **An old mistake that payroll already put right becomes arrears.** With `claim_months` of 12,
+    November 2025 paid 2,800.00 for a correct 3,000.00, and December made it up with 3,200.00. The
+    statement says "The employer owes the employee 152.00 in arrears", so it would be paid twice. So it
+    does if December overpaid and January took it back. No page says how to enter such a correction.
+14. **An underpayment that's found later refuses deductions that were lawful when made.** After 248.00
+    three times and 16.00, adding 100.00 of missed overtime to a slip gives "event 3: at most 188.00 can
+    be recovered". NOTES.md says that there are no refunds, but nothing reports the 76.00 that the
+    employee is now owed, and the case can't be run with its true history.
+15. **A notice can't be withdrawn.** The nearest thing is a last day of 9999-12-31. With two months
+    forecast, someone who is staying then gets "264.00 is left after the leaver's last pay. Invoice it."
+16. **A point between thousands is read as a decimal point.** A `protected` of `"1.800"` is accepted as
+    1.80, so a net of 1,900.00 is left with 1,710.00. `"1,800"` is refused.
