@@ -1,5 +1,5 @@
 import ./ledger { Balance }
-import ./samples { allowance_json, day }
+import ./samples { allowance_json, day, five_slip_case }
 
 fn sample_case() -> Case { Case.parse(allowance_json) }
 
@@ -234,4 +234,32 @@ test "a tax year, used or not, is refused just if it closes before its last day"
   } else {
     expect Case.parse(source).tables.tax_years[year - 2025].open_until == open_until
   }
+}
+
+const pay_with_support =
+  `{"on": "2027-01-28", "net": 2480, "times": 12, "deductions": {"child_support": 600}}`
+
+test "pay that leaves out its deductions is refused if the forecast has some" {
+  event = each(
+    `{"type": "leaving", "last_day": "2027-01-28", "final_pay": {"on": "2027-01-28", "net": 2480}}`,
+    `{"type": "pay", "on": "2027-01-28", "net": 2480, "recovered": 248}`,
+  )
+  expect five_slip_case([event], pay_with_support).work_out() fails CaseError.refused_event(
+    1,
+    "`deductions` has to be given, since the forecast has some. Write \{} if there are none",
+  )
+}
+
+test "empty deductions mean that there are none" {
+  outcome = five_slip_case(
+    [
+      `{"type": "pay", "on": "2027-01-28", "net": 2480, "recovered": 248, "deductions": {}}`,
+      `{"type": "leaving", "last_day": "2027-02-28", `
+        + `"final_pay": {"on": "2027-02-28", "net": 2480, "deductions": {"child_support": 600}}}`,
+    ],
+    pay_with_support,
+  ).work_out()
+  expect summary(outcome.recovery.history) == ["2027-01-28 takes 248.00, leaves 2232.00"]
+  expect summary(outcome.schedule.installments) == ["2027-02-28 takes 80.00, leaves 1800.00"]
+  expect outcome.schedule.remainder == 432 and outcome.schedule.next_step == :invoice
 }
