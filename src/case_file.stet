@@ -67,11 +67,15 @@ pub type Event =
 
 pub Event is Json { tag = :member("type") }
 
-pub data PayEvent { on: Date, net: Money, deductions: Deductions = Map(), recovered: Money }
+pub data PayEvent { on: Date, net: Money, deductions: Deductions? = none, recovered: Money }
 pub data Settled { party: Party, amount: Money }
 pub data Disputed { amount: Money }
 pub data LeavingEvent { last_day: Date, final_pay: FinalPay? }
-pub data FinalPay { on: Date, net: Money, deductions: Deductions = Map() }
+pub data FinalPay { on: Date, net: Money, deductions: Deductions? = none }
+
+// A pay's `deductions` are none if they were left out, and a null is refused.
+PayEvent is Json { null_is_none = false }
+FinalPay is Json { null_is_none = false }
 
 pub data Outcome { assessment: Assessment, recovery: Recovery, schedule: Schedule }
 
@@ -129,6 +133,12 @@ pub fn Case.work_out(self) -> Outcome
   // Each planned deduction is one that the table permits, from pay that the case says is to come.
   claim if succeeds {
     every planned in result.schedule.installments { @allows(planned) }
+  }
+
+  // No pay is taken to be free of deductions by default, unless all of the forecast is.
+  claim if succeeds {
+    (every event in @events { event.states_deductions() })
+      or every run in @future_pay { run.deductions.size == 0 }
   }
 
   // Apart from a final pay, none is more than the case's agreements give for its day.
@@ -189,19 +199,22 @@ fn apply(edit progress: Recovery, event: Event, permitted: DeductionTable) {
   claim if succeeds and permitted.gives(progress.policy) and event is :pay(paid) {
     percent = (old progress).limits_for(paid.on).percent
     progress.history.last() is some(done)
-      and permitted.permits(done, paid.net, paid.deductions, percent)
+      and permitted.permits(done, paid.net, paid.deductions else Map(), percent)
   }
 
   match event {
     :pay(paid) => {
-      pay = permitted.ranked(paid.on, paid.net, paid.deductions)
+      pay = permitted.ranked(paid.on, paid.net, paid.deductions else Map())
       progress.record_pay(pay, paid.recovered)
       proof fair_is_permitted(permitted, progress, pay, progress.history[progress.history.size - 1])
     }
     :received(settled) => progress.settle(settled.party, :recovered, settled.amount)
     :written_off(settled) => progress.settle(settled.party, :written_off, settled.amount)
     :leaving(notice) => {
-      final_pay = notice.final_pay.map(pay => permitted.ranked(pay.on, pay.net, pay.deductions))
+      final_pay = notice.final_pay.map(pay => {
+        permitted.ranked(pay.on, pay.net, pay.deductions else Map())
+      })
+
       progress.leave(Leaving { last_day: notice.last_day, final_pay })
     }
     :agreement(agreement) => progress.agree(agreement)

@@ -95,6 +95,8 @@ test "a refused event is named by its number" {
 test "values that make no sense are refused as they're read" {
   (from, to) = each(
     (`"deductions"`, `"deduction"`),
+    (`{"child support": 400}`, "null"),
+    (`{"child support": 400, "savings": 50}},`, "null},"),
     (`"paid": 200`, `"paid": -200`),
     (`"paid": 200`, `"paid": 200.001`),
     (`"percent": 10,`, `"percent": 101,`),

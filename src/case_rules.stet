@@ -18,6 +18,15 @@ spec fn Event.written_off_for(self, party: Party) -> Int {
   }
 }
 
+// Whether any pay in this event says what else is deducted from it, even if that's nothing.
+spec fn Event.states_deductions(self) -> Bool {
+  match self {
+    :pay(paid) => paid.deductions is not none
+    :leaving(notice) if notice.final_pay is some(pay) => pay.deductions is not none
+    else => true
+  }
+}
+
 spec fn disputed_after(events: [Event]) -> Int {
   events.sum(event => match event {
     :dispute(disputed) => disputed.amount.units
@@ -166,7 +175,7 @@ spec fn Case.allows(self, planned: Installment) -> Bool {
   if planned.on < @claimed_on or not is_payable(planned.on, notice) { return false }
   if notice is some(leaving) {
     if leaving.final_pay is some(pay) and pay.on == planned.on {
-      return table.permits(planned, pay.net, pay.deductions, percent)
+      return table.permits(planned, pay.net, pay.deductions else Map(), percent)
     }
 
     if planned.on > leaving.last_day { return false }
@@ -210,12 +219,13 @@ spec fn records(
   :pay(paid) = event else return records(history, earlier, permitted, assessed)
   done = history.last() else return false
   notice = last_notice(earlier)
+  percent = permitted.percent_on(paid.on, notice)
   rest = owed_after(assessed, earlier) - disputed_after(earlier)
   done.on == paid.on
     and done.recovery == paid.recovered
     and is_payable(paid.on, notice)
     and is_as_agreed(done, earlier, done.recovery.units == rest)
-    and permitted.permits(done, paid.net, paid.deductions, permitted.percent_on(paid.on, notice))
+    and permitted.permits(done, paid.net, paid.deductions else Map(), percent)
     and records(history[..history.size - 1], earlier, permitted, assessed)
 }
 
@@ -240,5 +250,5 @@ spec fn is_read_from(leaving: Leaving?, notice: LeavingEvent?, permitted: Deduct
   final_pay = given.final_pay else return kept.final_pay is none
   kept.final_pay is some(pay)
     and pay.on == final_pay.on
-    and permitted.is_ranking(pay, final_pay.net, final_pay.deductions)
+    and permitted.is_ranking(pay, final_pay.net, final_pay.deductions else Map())
 }

@@ -10,6 +10,7 @@ import ./case_file {
 import ./changes { Change }
 import ./deductions { Installment }
 import ./findings { Party }
+import ./json_report
 import ./money { Amount, Money, Rate }
 import ./recovery { NextStep, Ruling, Schedule }
 import ./repayment { Due, Plan }
@@ -441,6 +442,45 @@ test "a change of limits never alters or refuses a deduction from before it" (
   expect after.recovery.history == before.recovery.history
   expect after.schedule.installments.filter(planned => planned.on < from)
     == before.schedule.installments.filter(planned => planned.on < from)
+}
+
+// Returns none if the event has no pay.
+fn with_deductions(event: Event, deductions: Deductions?) -> Event? {
+  match event {
+    :pay(paid) => :pay(PayEvent { ..paid, deductions })
+    :leaving(notice) => :leaving(LeavingEvent {
+      ..notice,
+      final_pay: FinalPay { ..try notice.final_pay, deductions },
+    })
+    else => none
+  }
+}
+
+test "deductions that are left out count as none just if no forecast day lists any" (
+  terms: Terms,
+  wages: Wages,
+  steps: Steps,
+  listed: Week,
+) {
+  var case = played(terms, wages, steps).0
+  for edit run in case.future_pay {
+    if run.on != date_of(listed) { run.deductions = Map() }
+  }
+
+  for at, event in case.events {
+    var emptied = copy case, omitted = copy case
+    emptied.events[at] = with_deductions(event, Map<Text, Money>()) else continue
+    omitted.events[at] = with_deductions(event, none) else continue
+    expected = Case.parse(json.encode(emptied)).work_out()
+    given = Case.parse(json.encode(omitted))
+    if listed + 1 < wages.size {
+      expect given.work_out() fails CaseError.refused_event(number, reason)
+        and number == at + 1
+        and reason.contains("deductions")
+    } else {
+      expect json_report.write(given.work_out()) == json_report.write(expected)
+    }
+  }
 }
 
 // The words after `label`, on each line of the statement that starts with it.
