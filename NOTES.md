@@ -95,4 +95,6 @@ The brief names no country, so the law comes in through the employer's tables.
   overpaid or underpaid.
 - A negative amount in an event is refused as the file is read, so the message gives its path, such as
   `events[0].amount`, in place of the event's number.
+- A forecast lists a deduction even if its amount is 0, or its days have passed. A `final_pay` needs its
+  `deductions` then even if a later notice replaces it.
 - A deduction with no priority is refused, and so is a name in the case file that isn't known.

@@ -85,6 +85,10 @@ Amounts have two decimal places, and percentages four. A name in *italics* may b
   | `ruling` | *`waived`*, which is written off, and *`released`*, which can be recovered again. Together they can't be more than is disputed, and the rest stays disputed |
   | `repayment_plan` | `first_due`, on or after the claim, and an `installment` above 0. It needs an earlier `leaving`, and replaces any earlier plan. The remainder falls due monthly, as the interval `month` does. What's then `received` from the employee pays the earliest dues, and any other change moves the plan's end. The case is refused if a due would fall after the year 9999 |
 
+  If any entry of `future_pay` lists a deduction, every `pay` event and `final_pay` has to give its own
+  `deductions`, or the case is refused. Write `{}` for none. A `Recovery` doesn't keep the forecast, so
+  its own calls take a `Pay` just as it's given.
+
 ## The schedule
 It has the planned `installments`, the `remainder` that they leave, what's `disputed`, and a plan's
 unpaid `dues`, each with `on` and `amount`. The remainder leaves out what's disputed. `next_step` is the

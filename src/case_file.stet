@@ -94,6 +94,14 @@ pub CaseError is Shown {
   }
 }
 
+data DeductionsLeftOut {}
+
+DeductionsLeftOut is Shown {
+  fn text(self) -> LogLine {
+    "`deductions` has to be given, since the forecast has some. Write \{} if there are none"
+  }
+}
+
 // An unknown name is refused, since a misspelled `deductions` would hide pay that's spoken for.
 pub fn Case.parse(source: [u8]) -> Case fails json.Error { json.decode_strict<Case>(source) }
 
@@ -165,6 +173,7 @@ pub fn Case.work_out(self) -> Outcome
 
   assessed = assessment.assess(@slips, @tables, @claimed_on)
   permitted = @permitted_deductions
+  expects_deductions = @future_pay.any(run => not run.deductions.is_empty())
   var progress = Recovery.new(assessed, permitted.policy())
   for index, event in @events {
     invariant progress.ledger.overpaid == assessed.overpaid
@@ -176,7 +185,7 @@ pub fn Case.work_out(self) -> Outcome
     invariant follows_last_plan(progress.repayment, @events[..index])
     invariant records(progress.history, @events[..index], permitted, assessed)
 
-    apply(edit progress, event, permitted) catch e {
+    apply(edit progress, event, permitted, expects_deductions) catch e {
       fail CaseError.refused_event(index + 1, "{e}")
     }
   }
@@ -195,7 +204,12 @@ pub fn Case.work_out(self) -> Outcome
   Outcome { assessment: assessed, recovery: progress, schedule }
 }
 
-fn apply(edit progress: Recovery, event: Event, permitted: DeductionTable) {
+fn apply(
+  edit progress: Recovery,
+  event: Event,
+  permitted: DeductionTable,
+  expects_deductions: Bool,
+) {
   claim if succeeds and permitted.gives(progress.policy) and event is :pay(paid) {
     percent = (old progress).limits_for(paid.on).percent
     progress.history.last() is some(done)
@@ -204,7 +218,7 @@ fn apply(edit progress: Recovery, event: Event, permitted: DeductionTable) {
 
   match event {
     :pay(paid) => {
-      pay = permitted.ranked(paid.on, paid.net, paid.deductions else Map())
+      pay = permitted.ranked(paid.on, paid.net, stated(paid.deductions, expects_deductions))
       progress.record_pay(pay, paid.recovered)
       proof fair_is_permitted(permitted, progress, pay, progress.history[progress.history.size - 1])
     }
@@ -212,7 +226,7 @@ fn apply(edit progress: Recovery, event: Event, permitted: DeductionTable) {
     :written_off(settled) => progress.settle(settled.party, :written_off, settled.amount)
     :leaving(notice) => {
       final_pay = notice.final_pay.map(pay => {
-        permitted.ranked(pay.on, pay.net, pay.deductions else Map())
+        permitted.ranked(pay.on, pay.net, stated(pay.deductions, expects_deductions))
       })
 
       progress.leave(Leaving { last_day: notice.last_day, final_pay })
@@ -222,6 +236,12 @@ fn apply(edit progress: Recovery, event: Event, permitted: DeductionTable) {
     :ruling(ruling) => progress.record_ruling(ruling)
     :repayment_plan(plan) => progress.plan_repayment(plan)
   }
+}
+
+// Counting a forgotten deduction as none would recover pay that's spoken for.
+fn stated(given: Deductions?, expects_deductions: Bool) -> Deductions {
+  if given is none and expects_deductions { fail DeductionsLeftOut {} }
+  given else Map()
 }
 
 fn forecast(runs: [PayRun], permitted: DeductionTable) -> List<Pay> {

@@ -78,7 +78,10 @@ case["future_pay"][0].update(on=str(claimed_on), interval="week", times=weeks)
 pay_days = [change["from"] for change in changes]
 case["events"] = [
     {"type": "agreement", "from": day, "until": day, "installment": 3} for day in reversed(pay_days)
-] + [{"type": "pay", "on": day, "net": 610, "recovered": 3} for day in pay_days[: weeks // 2]]
+] + [
+    {"type": "pay", "on": day, "net": 610, "deductions": {}, "recovered": 3}
+    for day in pay_days[: weeks // 2]
+]
 assert json.loads(run("--json"))["schedule"]["remainder"] == SLIPS * 152 - weeks * 3
 
 # Every week may sweep, but the limits allow 10.00 at most, so only the calendar's last week does.
