@@ -7,6 +7,7 @@ import ./ledger { Balance }
 import ./money { Money }
 import ./recovery { Schedule }
 import ./repayment { Plan }
+import ./samples { five_slip_case }
 import ./statement
 
 const month_ends = `{"on": "2027-01-31", "net": 2480, "interval": "month_end", "times": 12}`
@@ -393,4 +394,53 @@ test "any other recorded deduction above the installment is refused" {
     [sweeping(sweep), received("600"), paid("2027-01-28", amount, net)],
     "at most {allowed} can be recovered from the pay of 2027-01-28, and not {amount}",
   )
+}
+
+const dispute_760 = `{"type": "dispute", "amount": 760}`
+
+fn release(on: Str, amount: Str) -> Text {
+  `{"type": "ruling", "on": "DAY", "released": SUM}`.replace("DAY", on).replace("SUM", amount)
+}
+
+fn leave_with_pay(on: Str) -> Text {
+  `{"type": "leaving", "last_day": "DAY", "final_pay": {"on": "DAY", "net": 2480}}`.replace(
+    "DAY",
+    on,
+  )
+}
+
+test "what's released after a leaver's final pay is invoiced" {
+  case = five_slip_case([dispute_760, leave_with_pay("2027-02-28"), release("2027-06-15", "760")])
+  expect case.work_out().schedule
+    == Schedule { installments: [], remainder: 760, next_step: :invoice }
+}
+
+test "pay on a ruling's own day is still to come, and an earlier date or none brings no day back" {
+  outcome = five_slip_case([
+    paid("2027-01-28", "248"),
+    dispute_760.replace("760", "512"),
+    release("2027-04-28", "300"),
+    each(release("2027-02-01", "212"), `{"type": "ruling", "released": 212}`),
+  ]).work_out()
+  expect summary(outcome.recovery.history) == ["2027-01-28 takes 248.00, leaves 2232.00"]
+  expect summary(outcome.schedule.installments) == [
+    "2027-04-28 takes 248.00, leaves 2232.00",
+    "2027-05-28 takes 248.00, leaves 2232.00",
+    "2027-06-28 takes 16.00, leaves 2464.00",
+  ]
+  expect outcome.schedule.remainder == 0 and outcome.schedule.next_step == :nothing
+}
+
+test "pay from before a ruling can't be recorded after it, or named as the final pay" {
+  event = each(paid("2027-06-14", "1"), paid("2027-06-14", "0"), leave_with_pay("2027-06-14"))
+  before: List<Text> = [dispute_760, release("2027-06-15", "760")]
+  expect_refused(before + [event], "the pay of 2027-06-14 is earlier than the ruling of 2027-06-15")
+  expect case_with(before + [event.replace("06-14", "06-15")]).work_out().schedule.disputed == 0
+}
+
+test "dues keep their dates after a late ruling, until there's a new plan" {
+  events: List<Text> = [dispute_760, leave, plan("2027-01-31", "400"), release("2027-06-15", "760")]
+  expect dues_after(events) == ["2027-01-31 400.00", "2027-02-28 360.00"]
+  expect dues_after(events + [plan("2027-06-30", "400")])
+    == ["2027-06-30 400.00", "2027-07-30 360.00"]
 }
