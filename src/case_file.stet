@@ -135,6 +135,14 @@ pub fn Case.work_out(self) -> Outcome
       and every count in 0..=@events.size { spares_disputed(result.assessment, @events[..count]) }
   }
 
+  // Nothing that a dated ruling releases is taken from pay dated before it, since no such pay is
+  // planned, or is in a later event.
+  claim if succeeds {
+    every planned in result.schedule.installments { not precedes_a_ruling(planned.on, @events) }
+  }
+
+  claim if succeeds { follows_rulings(@events) }
+
   // The recovery runs on the table's own limits, to the cent and to the rank.
   claim if succeeds { @permitted_deductions.gives(result.recovery.policy) }
 

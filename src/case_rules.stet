@@ -46,6 +46,25 @@ spec fn spares_disputed(assessed: Assessment, events: [Event]) -> Bool {
   0 <= disputed_after(events) <= owed_after(assessed, events)
 }
 
+spec fn precedes_a_ruling(day: Date, events: [Event]) -> Bool {
+  any event in events {
+    event is :ruling(ruling) and ruling.on is some(on) and day < on
+  }
+}
+
+// Whether no event records pay, or names a final pay, that's dated before an earlier event's
+// ruling.
+spec fn follows_rulings(events: [Event]) -> Bool {
+  every at, event in events {
+    match event {
+      :pay(paid) => not precedes_a_ruling(paid.on, events[..at])
+      :leaving(notice) if notice.final_pay is some(pay) =>
+        not precedes_a_ruling(pay.on, events[..at])
+      else => true
+    }
+  }
+}
+
 spec fn is_booked(books: Ledger, assessed: Assessment, events: [Event]) -> Bool {
   every party: Party {
     account = assessed.account(party)

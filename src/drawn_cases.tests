@@ -109,7 +109,7 @@ type Step =
   | leave(Notice)
   | agree(Deal)
   | dispute(amount: u8)
-  | rule(waived: Small, released: Small)
+  | rule(waived: Small, released: Small, week: Week?)
   | repay(first_week: Week, installment: Small)
 
 type Steps = List<Step> where it.size <= 12
@@ -138,7 +138,11 @@ fn Step.as_event(self) -> Event {
       sweep: cents(deal.sweep),
     })
     :dispute(amount) => :dispute(Disputed { amount: cents(amount) })
-    :rule(waived, released) => :ruling(Ruling { waived: cents(waived), released: cents(released) })
+    :rule(waived, released, week) => :ruling(Ruling {
+      waived: cents(waived),
+      released: cents(released),
+      on: week.map(each => date_of(each)),
+    })
     :repay(first_week, installment) =>
       :repayment_plan(Plan { first_due: date_of(first_week), installment: cents(installment) })
   }
@@ -244,11 +248,12 @@ fn Model.accepts(edit self, step: Step) -> Bool {
       if @disputed + amount > @owed[0] { return false }
       @disputed += amount
     }
-    :rule(waived, released) => {
+    :rule(waived, released, week) => {
       if waived + released > @disputed { return false }
       @disputed -= waived + released
       @owed[0] -= waived
       @written_off[0] += waived
+      if week is some(ruled) and ruled > @first_open_week { @first_open_week = ruled }
     }
     :repay(first_week, installment) => {
       if @notice is none or installment == 0 or first_week < 0 { return false }
@@ -349,6 +354,18 @@ test "a case matches the model, after any events that follow a plan" (
   expect_like_model(terms, wages, opening + steps)
 }
 
+// Drawn steps seldom dispute enough for a ruling to be accepted.
+fn ruled_in(week: Week) -> List<Step> { [:dispute(152), :rule(0, 40, week)] }
+
+test "a case matches the model, after any events that follow a dated ruling" (
+  terms: Terms,
+  wages: Wages,
+  week: Week,
+  steps: Steps,
+) {
+  expect_like_model(terms, wages, ruled_in(week) + steps)
+}
+
 // Drawn steps seldom leave so little that it can be swept. These leave 0.40 undisputed.
 fn near_the_end(installment: Small, sweep: Small) -> List<Step> {
   [
@@ -383,9 +400,11 @@ test "if pay is as forecast, each planned deduction can be recorded in turn, jus
   wages: Wages,
   installment: Small,
   sweep: Small,
+  ruling_week: Week,
   steps: Steps,
 ) {
-  (start, model) = played(terms, wages, each([], near_the_end(installment, sweep)) + steps)
+  opening: List<Step> = each([], near_the_end(installment, sweep), ruled_in(ruling_week))
+  (start, model) = played(terms, wages, opening + steps)
   var case = start
   first = case.work_out()
   planned = first.schedule.installments

@@ -38,8 +38,9 @@ pub fn Recovery.agree(edit self, agreement: Agreement) fails AgreementError {
   @agreed.add(agreement)
 }
 
-// What's waived is written off, and what's released can be recovered again.
-pub data Ruling { waived: Money = 0, released: Money = 0 }
+// What's waived is written off, and what's released can be recovered again. Once a ruling has been
+// recorded, pay that's dated before its `on` is past.
+pub data Ruling { waived: Money = 0, released: Money = 0, on: Date? = none }
 
 pub type DisputeError =
   | more_than_undisputed(amount: Money, undisputed: Money)
