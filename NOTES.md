@@ -23,6 +23,7 @@ None.
     to the remainder.
 13. If my pay is as forecast, each planned deduction can be recorded in turn, just as it was planned.
 14. A `sweep` that's 0 or left out changes no answer.
+15. Nothing that a dated ruling releases is taken from pay dated before it.
 
 ## Other rules
 The brief names no country, so the law comes in through the employer's tables.
@@ -69,8 +70,8 @@ The brief names no country, so the law comes in through the employer's tables.
   is part of the remainder.
 - If a later notice names another final pay after the first was recorded, the final percentage applies
   to that one too, and no agreement limits it. The protected amount holds on both.
-- A notice is refused if its final pay is before the claim, or isn't after the last recorded pay. For
-  someone who has had their final pay, give the last day alone.
+- A notice is refused if its final pay is before the claim or an earlier event's ruling, or isn't after
+  the last recorded pay. For someone who has had their final pay, give the last day alone.
 - A leaver's small remainder is only proposed as a write-off. It's outstanding until one is recorded.
 - An agreement may start before the claim, if no pay is recorded yet. What the limits cut from an
   installment isn't caught up later, except by a sweep, and a paused day is listed with 0.00.
@@ -84,8 +85,11 @@ The brief names no country, so the law comes in through the employer's tables.
 - Only the pay that a leaver's latest notice names as final is free of agreements. With no `final_pay`,
   they hold up to the last day.
 - The schedule stops once all that's undisputed is planned, so no pay day is listed for disputed money.
-- A dispute of 0 and a ruling that decides nothing are accepted, and change nothing. A dispute doesn't
+- A dispute of 0 and a ruling that decides nothing are accepted, and change no amount. A dispute doesn't
   hold back what the tax office or the pension fund owes.
+- A ruling's date puts earlier pay in the past for all of the debt, even if the ruling releases nothing.
+  Any date is accepted, even one before the claim or a recorded pay. An agreement or a plan may still
+  start before it.
 - A later repayment plan starts afresh: what was received before it pays none of its dues. A recorded
   deduction or a write-off pays no due either, and shortens the plan from its end.
 - A due stays listed until it's paid, whatever its date. Dues may fall before a leaver's last pay.

@@ -33,7 +33,7 @@ becomes `import payroll/recovery/slips`. The library reads no files and no clock
 | `recovery.leave(leaving)` | record a last day and a final pay |
 | `recovery.agree(agreement)` | limit deductions to an installment, with a sweep of a small rest, or pause them |
 | `recovery.dispute(amount)` | hold back a part of what the employee owes |
-| `recovery.record_ruling(ruling)` | waive or release what's disputed |
+| `recovery.record_ruling(ruling)` | waive or release what's disputed, and put pay from before the ruling's date in the past |
 | `recovery.plan_repayment(plan)` | have a leaver pay the remainder monthly |
 | `Case.parse(json).work_out()` | do all of that from a case file |
 
@@ -82,7 +82,7 @@ Amounts have two decimal places, and percentages four. A name in *italics* may b
   | `leaving` | `last_day`, and *`final_pay`* with `on`, `net` and *`deductions`* |
   | `agreement` | `from`, `installment`, *`until`*, *`sweep`*. No pay dated `from` to `until`, both included, gives more than the installment, apart from a leaver's final pay and [a sweep](#the-schedule). Where several cover a day, the last one given applies, with its own `sweep`, which is 0 by default. An installment of 0 is a pause, and never sweeps. It's refused if `until` is before `from`, or `from` isn't after the last recorded pay |
   | `dispute` | `amount`, which adds to what's disputed, up to what the employee owes. That stays outstanding, and no deduction, receipt or write-off can take it |
-  | `ruling` | *`waived`*, which is written off, and *`released`*, which can be recovered again. Together they can't be more than is disputed, and the rest stays disputed |
+  | `ruling` | *`waived`*, which is written off, and *`released`*, which can be recovered again. Together they can't be more than is disputed, and the rest stays disputed. *`on`* is its date. From this event onward, pay dated before `on` is past: it isn't planned, and recording it or naming it as the final pay is refused. So record such pay first. Pay dated `on` itself is still to come. An earlier date, or none, never brings a day back. Dues keep their dates, so add a new `repayment_plan` after a late ruling |
   | `repayment_plan` | `first_due`, on or after the claim, and an `installment` above 0. It needs an earlier `leaving`, and replaces any earlier plan. The remainder falls due monthly, as the interval `month` does. What's then `received` from the employee pays the earliest dues, and any other change moves the plan's end. The case is refused if a due would fall after the year 9999 |
 
   If any entry of `future_pay` lists a deduction, every `pay` event and `final_pay` has to give its own

@@ -172,6 +172,7 @@ pub fn Case.work_out(self) -> Outcome
       and is_read_from(result.recovery.leaving, last_notice(@events), @permitted_deductions)
       and result.recovery.agreed.given == agreements_in(@events)
       and follows_last_plan(result.recovery.repayment, @events)
+      and has_ruling_dates(result.recovery, @events)
   }
 
   // The recorded deductions are those of the pay events, and each was permitted and agreed.
@@ -191,6 +192,7 @@ pub fn Case.work_out(self) -> Outcome
     invariant progress.disputed.units == disputed_after(@events[..index])
     invariant every count in 0..=index { spares_disputed(assessed, @events[..count]) }
     invariant follows_last_plan(progress.repayment, @events[..index])
+    invariant has_ruling_dates(progress, @events[..index]) and follows_rulings(@events[..index])
     invariant records(progress.history, @events[..index], permitted, assessed)
 
     apply(edit progress, event, permitted, expects_deductions) catch e {

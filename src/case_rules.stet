@@ -52,6 +52,12 @@ spec fn precedes_a_ruling(day: Date, events: [Event]) -> Bool {
   }
 }
 
+spec fn has_ruling_dates(progress: Recovery, events: [Event]) -> Bool {
+  every day: Date {
+    progress.is_before_ruling(day) == precedes_a_ruling(day, events)
+  }
+}
+
 // Whether no event records pay, or names a final pay, that's dated before an earlier event's
 // ruling.
 spec fn follows_rulings(events: [Event]) -> Bool {

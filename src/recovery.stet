@@ -30,7 +30,8 @@ pub type Recovery {
   pub readonly history: List<Installment> = [],  // the pay days that were recorded, in order
   pub readonly leaving: Leaving? = none,
   pub readonly agreed: Agreements = Agreements.new(),
-  pub readonly disputed: Money = 0,  // the part of what the employee owes that awaits a ruling
+  pub readonly disputed: Money = 0,     // the part of what the employee owes that awaits a ruling
+  pub readonly ruled_on: Date? = none,  // the latest date that any ruling has given
   pub readonly repayment: Repayment? = none,
   timeline: Timeline,
 }
@@ -54,6 +55,13 @@ pub type Recovery {
       and @claimed_on == old @claimed_on
   }
 
+  // No event brings back a day that a ruling has put in the past.
+  claim every method {
+    every day: Date {
+      if (old self).is_before_ruling(day) { @is_before_ruling(day) }
+    }
+  }
+
   // No pay day is recorded twice, or before the claim.
   claim every at, done in @history {
     @claimed_on <= done.on and every earlier in 0..at { @history[earlier].on < done.on }
@@ -74,6 +82,7 @@ pub type NextStep = nothing | await_more_pay | invoice | write_off | await_rulin
 pub type PayError =
   | out_of_order(on: Date)
   | before_claim(on: Date)
+  | before_ruling(on: Date, ruled_on: Date)
   | after_leaving(on: Date)
   | too_much(on: Date, amount: Money, allowed: Money)
 
@@ -82,6 +91,7 @@ pub PayError is Shown {
     match self {
       :out_of_order(on) => "the pay of {on} isn't later than the one before it"
       :before_claim(on) => "the pay of {on} is earlier than the claim"
+      :before_ruling(on, ruled_on) => "the pay of {on} is earlier than the ruling of {ruled_on}"
       :after_leaving(on) => "the pay of {on} is later than the leaver's last"
       :too_much(on, amount, allowed) =>
         "at most {allowed} can be recovered from the pay of {on}, and not {amount}"
@@ -89,10 +99,19 @@ pub PayError is Shown {
   }
 }
 
-// Whether pay of this date is still to come: it isn't before the claim or a recorded pay day, and
-// isn't after a leaver's final pay, or after the last day of one who has none.
+pub spec fn Recovery.is_before_ruling(self, day: Date) -> Bool {
+  @ruled_on is some(ruled) and day < ruled
+}
+
+// Whether pay of this date is before the claim or a ruling, or isn't after a recorded pay day.
+pub spec fn Recovery.is_past(self, on: Date) -> Bool {
+  on < @claimed_on or @is_before_ruling(on) or any done in @history { on <= done.on }
+}
+
+// Whether pay of this date is still to come: it isn't past, and isn't after a leaver's final pay,
+// or after the last day of one who has none.
 pub spec fn Recovery.is_still_paid_on(self, on: Date) -> Bool {
-  if on < @claimed_on or any done in @history { on <= done.on } { return false }
+  if @is_past(on) { return false }
   leaving = @leaving else return true
   final_pay = leaving.final_pay else return on <= leaving.last_day
   on <= final_pay.on
@@ -148,7 +167,7 @@ pub fn Recovery.new(assessed: Assessment, policy: Policy) -> Recovery {
   claim result.owed() == assessed.employee.claimable
   claim result.ledger.overpaid == assessed.overpaid and result.policy == policy
   claim result.ledger == Ledger.new(assessed) and result.claimed_on == assessed.claimed_on
-  claim result.history.size == 0 and result.leaving is none
+  claim result.history.size == 0 and result.leaving is none and result.ruled_on is none
   claim result.agreed.given.size == 0 and result.disputed == 0 and result.repayment is none
 
   timeline = Timeline.new(policy.changes)
@@ -321,9 +340,7 @@ pub fn Recovery.leave(edit self, take leaving: Leaving) fails PayError {
   spec notice = old leaving
 
   claim self == if succeeds { Recovery { ..old self, leaving: notice } } else { old self }
-  claim fails
-    == (notice.final_pay is some(pay)
-      and (pay.on < @claimed_on or any done in @history { pay.on <= done.on }))
+  claim fails == (notice.final_pay is some(pay) and @is_past(pay.on))
 
   if leaving.final_pay is some(pay) and @lateness(pay.on) is some(reason) { fail reason }
   @leaving = leaving
@@ -400,6 +417,7 @@ pub fn Recovery.settle(edit self, party: Party, how: Settlement, amount: Money)
 fn Recovery.lateness(self, on: Date) -> PayError? {
   if on < @claimed_on { return :before_claim(on) }
   if @history.last() is some(last) and on <= last.on { return :out_of_order(on) }
+  if @ruled_on is some(ruled) and on < ruled { return :before_ruling(on, ruled) }
   none
 }
 

@@ -189,6 +189,7 @@ test "a refused agreement, dispute, ruling, receipt or plan changes nothing" {
   expect recovery.record_ruling(Ruling {
     waived: 56,
     released: 1,
+    on: day("2027-06-15"),
   }) fails DisputeError.more_than_disputed(57, 56)
 
   expect recovery.settle(
@@ -202,4 +203,14 @@ test "a refused agreement, dispute, ruling, receipt or plan changes nothing" {
   }) fails PlanError.no_installment
 
   expect recovery == before
+}
+
+test "a dated ruling puts earlier pay in the past, even if it decides nothing" {
+  var recovery = sample_recovery()
+  recovery.record_ruling(Ruling { on: day("2026-01-01") })
+  expect recovery.schedule(forecast()) == sample_recovery().schedule(forecast())
+
+  recovery.record_ruling(Ruling { on: day("2027-03-01") })
+  expect recovery.schedule(forecast()).summary() == ["2027-03-31 200.00", "2027-04-30 200.00"]
+  expect recovery.record_pay(pay("2027-02-28"), 1) fails PayError.before_ruling(_, _)
 }

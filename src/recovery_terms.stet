@@ -79,7 +79,15 @@ pub fn Recovery.record_ruling(edit self, ruling: Ruling) fails DisputeError {
     @ledger.is_settlement_of(old @ledger, :employee, :written_off, ruling.waived)
   }
 
-  claim self == Recovery { ..old self, ledger: @ledger, disputed: @disputed }
+  claim self == Recovery { ..old self, ledger: @ledger, disputed: @disputed, ruled_on: @ruled_on }
+
+  // The days before its date become past, and no others do.
+  claim if succeeds {
+    every day: Date {
+      @is_before_ruling(day)
+        == ((old self).is_before_ruling(day) or (ruling.on is some(on) and day < on))
+    }
+  }
 
   ruled: Amount = ruling.waived + ruling.released
   if ruled > @disputed { fail DisputeError.more_than_disputed(ruled, @disputed) }
@@ -88,6 +96,7 @@ pub fn Recovery.record_ruling(edit self, ruling: Ruling) fails DisputeError {
   }
 
   @disputed -= ruled
+  if ruling.on is some(on) { @ruled_on = max(on, @ruled_on else on) }
 }
 
 pub type PlanError = not_leaving | no_installment | before_claim(first_due: Date)
