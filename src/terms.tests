@@ -444,3 +444,35 @@ test "dues keep their dates after a late ruling, until there's a new plan" {
   expect dues_after(events + [plan("2027-06-30", "400")])
     == ["2027-06-30 400.00", "2027-07-30 360.00"]
 }
+
+const january_only = `{"on": "2027-01-28", "net": 2480}`
+const leave_in_december = `{"type": "leaving", "last_day": "2027-12-31"}`
+
+test "a leaver with pay that isn't forecast yet is neither invoiced nor written off" {
+  var case = five_slip_case([leave_in_december], january_only)
+  case.permitted_deductions.write_off_up_to = each(0, 512)
+  outcome = case.work_out()
+  expect summary(outcome.schedule.installments) == ["2027-01-28 takes 248.00, leaves 2232.00"]
+  expect outcome.schedule.remainder == 512 and outcome.schedule.next_step == :await_more_pay
+  expect statement.write(outcome)
+    .ends_with("\n512.00 is left to recover from pay that isn't forecast yet.\n")
+}
+
+test "a final pay that's 31 days after the forecast ends it, however late the last day is" {
+  notice = leave_in_december.replace("}", `, "final_pay": {"on": "2027-02-28", "net": 2000}}`)
+  schedule = five_slip_case([notice], january_only).work_out().schedule
+  expect summary(schedule.installments)
+    == ["2027-01-28 takes 248.00, leaves 2232.00", "2027-02-28 takes 200.00, leaves 1800.00"]
+  expect schedule.remainder == 312 and schedule.next_step == :invoice
+}
+
+test "a short forecast doesn't hold up a repayment plan" {
+  case = five_slip_case([leave_in_december, plan("2028-01-31", "512")], january_only)
+  expect case.work_out().schedule.next_step == :collect
+}
+
+test "unpaid time up to the last day can be forecast with a net of 0" {
+  unpaid = `{"on": "2027-02-28", "net": 0, "times": 11}`
+  schedule = five_slip_case([leave_in_december], "{january_only}, {unpaid}").work_out().schedule
+  expect schedule.remainder == 512 and schedule.next_step == :invoice
+}
