@@ -169,6 +169,7 @@ type Model {
   recovered: List<Int> = [0, 0, 0],
   written_off: List<Int> = [0, 0, 0],
   first_open_week: Int = 0,
+  known_weeks: List<Int> = [0],  // those of the claim, the dated rulings and the recorded pay
   notice: Notice? = none,
   history: List<Payday> = [],
   agreed: Map<Int, Deal> = Map(),  // the agreement of each week that has one
@@ -226,6 +227,7 @@ fn Model.accepts(edit self, step: Step) -> Bool {
       @owed[0] -= amount
       @recovered[0] += amount
       @first_open_week = week + 1
+      @known_weeks.push(week)
       @history.push(payday)
     }
     :receive(party, amount) | :write_off(party, amount) => {
@@ -253,7 +255,10 @@ fn Model.accepts(edit self, step: Step) -> Bool {
       @disputed -= waived + released
       @owed[0] -= waived
       @written_off[0] += waived
-      if week is some(ruled) and ruled > @first_open_week { @first_open_week = ruled }
+      if week is some(ruled) {
+        @first_open_week = max(@first_open_week, ruled)
+        @known_weeks.push(ruled)
+      }
     }
     :repay(first_week, installment) => {
       if @notice is none or installment == 0 or first_week < 0 { return false }
@@ -295,11 +300,19 @@ fn Model.dues(self, wages: [Wage]) -> List<Due> {
   by_day.map((on, count) => Due { on, amount: cents(count) })
 }
 
-fn Model.next_step(self, remainder: Int) -> NextStep {
+fn Model.next_step(self, wages: [Wage]) -> NextStep {
+  remainder = @remainder(wages)
   if remainder == 0 and @disputed > 0 { return :await_ruling }
   if remainder == 0 { return :nothing }
-  if @notice is none { return :await_more_pay }
+  notice = @notice else return :await_more_pay
   if @has_plan() { return :collect }
+
+  end = min(notice.last_week, notice.final_pay?.0 else notice.last_week)
+  last_forecast_week = wages.size - 2
+  if (@known_weeks + [last_forecast_week]).all(week => 7 * (end - week) > 31) {
+    return :await_more_pay
+  }
+
   if remainder + @disputed > @terms.write_off_up_to { :invoice } else { :write_off }
 }
 
@@ -410,7 +423,10 @@ test "if pay is as forecast, each planned deduction can be recorded in turn, jus
   planned = first.schedule.installments
   for at, next in planned {
     week = (next.on.day_number() - date_of(0).day_number()) / 7
+    var next_step = first.schedule.next_step
     wage = if model.final_pay() is some((final_week, last)) and final_week == week {
+      // Once the final pay is recorded, there's no more to wait for.
+      next_step = Model { ..model, known_weeks: [week] }.next_step(wages)
       last
     } else {
       wages[week + 1]
@@ -425,7 +441,8 @@ test "if pay is as forecast, each planned deduction can be recorded in turn, jus
 
     outcome = case.work_out()
     expect outcome.recovery.history == first.recovery.history + planned[..at + 1]
-    expect outcome.schedule == Schedule { ..first.schedule, installments: planned[at + 1..] }
+    expect outcome.schedule
+      == Schedule { ..first.schedule, installments: planned[at + 1..], next_step }
   }
 }
 
@@ -443,7 +460,7 @@ fn expect_like_model(terms: Terms, wages: [Wage], steps: [Step]) {
   expect outcome.schedule.dues == model.dues(wages)
   expect outcome.schedule.remainder.units == remainder
   expect outcome.schedule.disputed.units == model.disputed
-  expect outcome.schedule.next_step == model.next_step(remainder)
+  expect outcome.schedule.next_step == model.next_step(wages)
 }
 
 test "a change of limits never alters or refuses a deduction from before it" (

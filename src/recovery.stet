@@ -163,6 +163,26 @@ pub spec fn Recovery.expects(self, pay: Pay, forecast: [Pay]) -> Bool {
   pay.on <= leaving.last_day and forecast.has(pay)
 }
 
+// Whether more pay may come than is forecast. For a leaver, that's when both the last day and any
+// final pay are more than 31 days after the claim, the rulings, the recorded pay and the forecast.
+pub spec fn Recovery.may_be_paid_beyond(self, forecast: [Pay]) -> Bool {
+  leaving = @leaving else return true
+  @knows_only_long_before(leaving.last_day, forecast)
+    and if leaving.final_pay is some(pay) {
+      @knows_only_long_before(pay.on, forecast)
+    } else {
+      true
+    }
+}
+
+spec fn Recovery.knows_only_long_before(self, end: Date, forecast: [Pay]) -> Bool {
+  cutoff = end.day_number() - 31
+  @claimed_on.day_number() < cutoff
+    and not (@ruled_on is some(ruled) and ruled.day_number() >= cutoff)
+    and (every done in @history { done.on.day_number() < cutoff })
+    and (every pay in forecast { pay.on.day_number() < cutoff })
+}
+
 pub fn Recovery.new(assessed: Assessment, policy: Policy) -> Recovery {
   claim result.owed() == assessed.employee.claimable
   claim result.ledger.overpaid == assessed.overpaid and result.policy == policy
@@ -243,18 +263,19 @@ pub fn Recovery.schedule(self, forecast: [Pay]) -> Schedule
     }
   }
 
-  // Only a leaver's remainder is collected under a plan, or else invoiced, or written off if it's
-  // small.
+  // Only a leaver's remainder is collected under a plan. With no plan, it's invoiced, or written
+  // off if it's small, but never while more pay may come.
   claim if succeeds {
-    has_no_plan = @leaving is not none and @repayment is none
+    has_no_plan = @repayment is none
+    is_last_resort = has_no_plan and not @may_be_paid_beyond(forecast)
     is_small = result.remainder + @disputed <= @policy.write_off_up_to
     match result.next_step {
       :nothing => result.remainder == 0 and @disputed == 0
       :await_ruling => result.remainder == 0 and @disputed > 0
-      :await_more_pay => result.remainder > 0 and @leaving is none
+      :await_more_pay => result.remainder > 0 and has_no_plan and @may_be_paid_beyond(forecast)
       :collect => result.remainder > 0 and @leaving is not none and @repayment is not none
-      :write_off => result.remainder > 0 and has_no_plan and is_small
-      :invoice => result.remainder > 0 and has_no_plan and not is_small
+      :write_off => result.remainder > 0 and is_last_resort and is_small
+      :invoice => result.remainder > 0 and is_last_resort and not is_small
     }
   }
 

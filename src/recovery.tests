@@ -214,3 +214,40 @@ test "a dated ruling puts earlier pay in the past, even if it decides nothing" {
   expect recovery.schedule(forecast()).summary() == ["2027-03-31 200.00", "2027-04-30 200.00"]
   expect recovery.record_pay(pay("2027-02-28"), 1) fails PayError.before_ruling(_, _)
 }
+
+fn after_claim(days: Int) -> Date {
+  day("2027-01-08").plus_days(days) else panic("it's in range")
+}
+
+test "a leaver's remainder waits just if their pay ends over 31 days after all that's known" (
+  recorded: u8?,
+  ruled: i8?,
+  forecast_day: i8?,
+  final_pay_after: i8?,
+) {
+  var recovery = sample_recovery(), days = List<Pay>(), latest = 0
+  if recorded is some(on) {
+    recovery.record_pay(Pay { on: after_claim(on), net: 0 }, 0)
+    latest = max(latest, on)
+  }
+
+  if ruled is some(on) {
+    recovery.record_ruling(Ruling { on: after_claim(on) })
+    latest = max(latest, on)
+  }
+
+  if forecast_day is some(on) {
+    days.push(Pay { on: after_claim(on), net: 0 })
+    latest = max(latest, on)
+  }
+
+  // The pay ends on the sooner of the last day and the final pay, and either may be the sooner.
+  gap = each(1, 31, 32, 400)
+  end = latest + gap
+  recovery.leave(Leaving {
+    last_day: after_claim(end + max(-Int(final_pay_after else 0), 0)),
+    final_pay: final_pay_after.map(later => Pay { on: after_claim(end + max(later, 0)), net: 0 }),
+  })
+
+  expect recovery.schedule(days).next_step == if gap > 31 { :await_more_pay } else { :invoice }
+}
