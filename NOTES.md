@@ -72,6 +72,9 @@ The brief names no country, so the law comes in through the employer's tables.
   to that one too, and no agreement limits it. The protected amount holds on both.
 - A notice is refused if its final pay is before the claim or an earlier event's ruling, or isn't after
   the last recorded pay. For someone who has had their final pay, give the last day alone.
+- Only the gap after the latest known day can make a leaver's remainder wait for more pay. A gap inside
+  the forecast doesn't, and a forecast day counts even if it's skipped or after the last day. A final pay
+  counts as known only once it's recorded.
 - A leaver's small remainder is only proposed as a write-off. It's outstanding until one is recorded.
 - An agreement may start before the claim, if no pay is recorded yet. What the limits cut from an
   installment isn't caught up later, except by a sweep, and a paused day is listed with 0.00.

@@ -71,8 +71,9 @@ Amounts have two decimal places, and percentages four. A name in *italics* may b
   It repeats *`times`* times, at an *`interval`* of `week`, `two_weeks`, `four_weeks`, `month` (the
   default) or `month_end`. `month` keeps the day of `on`. `month_end` falls on each month's last day,
   and is refused unless `on` is one.
-  Days before the claim are skipped. For a leaver, forecast all pay up to the last day, since whatever
-  the forecast doesn't cover is collected, invoiced or proposed as a write-off.
+  Days before the claim are skipped. For a leaver, forecast all pay up to the last day, since only
+  [a forecast that stops well short](#the-schedule) is noticed. Unpaid time can be forecast with a `net`
+  of 0.
 - *`events`*, in the order that they happened. Add one and run the case again to revise the schedule.
 
   | `type` | Fields |
@@ -100,6 +101,7 @@ first of these that fits:
 | `nothing` | there's no remainder |
 | `await_more_pay` | the employee isn't leaving |
 | `collect` | there's a repayment plan. No other step has dues |
+| `await_more_pay` | the leaver's last day, or the final pay's date if that's sooner, is more than 31 days after the latest of the claim, any ruling's date, any recorded pay and any forecast day |
 | `write_off` | the remainder and what's disputed are together at most `write_off_up_to` |
 | `invoice` | otherwise |
 
@@ -184,7 +186,8 @@ The proofs start from a case that has been read, and stop at the outcome and the
   deductions are planned.
 - That a whole case, run again with a change of limits, has the same deductions before that change.
 - That a whole case, run again with each planned deduction as a `pay` event, is accepted, shows the
-  same take-home and displaced amounts as were planned, and keeps the rest of its schedule.
+  same take-home and displaced amounts as were planned, and keeps the rest of its schedule, except that
+  recording the final pay ends a wait for more pay.
 - How the offset is divided among the parties.
 - Which of two lower deductions gives way first in a tie, and that none is listed as displaced twice.
 - That nothing panics. Sums and ranges that the compiler can't prove are checked at run time.

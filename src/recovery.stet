@@ -77,6 +77,9 @@ pub data Schedule {
   dues: List<Due> = [],  // empty unless the next step is to collect
 }
 
+// A leaver whose pay ends longer than this after all that's known may have more pay days to come.
+const max_days_between_pay = 31
+
 pub type NextStep = nothing | await_more_pay | invoice | write_off | await_ruling | collect
 
 pub type PayError =
@@ -329,7 +332,8 @@ pub fn Recovery.schedule(self, forecast: [Pay]) -> Schedule
   }
 
   dues: List<Due> = if @repayment is some(current) { current.dues(remainder) } else { [] }
-  Schedule { installments, remainder, next_step: @next_step(remainder), disputed: @disputed, dues }
+  next_step = @next_step(remainder, forecast.last()?.on)
+  Schedule { installments, remainder, next_step, disputed: @disputed, dues }
 }
 
 spec fn Recovery.takes_most(self, installments: [Installment], pay: Pay) -> Bool {
@@ -493,12 +497,21 @@ fn Recovery.limits_on(self, on: Date) -> Limits {
   }
 }
 
-fn Recovery.next_step(self, remainder: Money) -> NextStep {
+fn Recovery.next_step(self, remainder: Money, forecast_end: Date?) -> NextStep {
   if remainder == 0 {
     return if @disputed > 0 { :await_ruling } else { :nothing }
   }
 
-  if @leaving is none { return :await_more_pay }
+  leaving = @leaving else return :await_more_pay
   if @repayment is not none { return :collect }
+  if @unforecast_days(leaving, forecast_end) > max_days_between_pay { return :await_more_pay }
   if remainder + @disputed <= @policy.write_off_up_to { :write_off } else { :invoice }
+}
+
+// The days from the latest date that's known to the end of the leaver's pay, which may be negative.
+fn Recovery.unforecast_days(self, leaving: Leaving, forecast_end: Date?) -> Int {
+  var known = @claimed_on
+  for day in [@ruled_on, @history.last()?.on, forecast_end] { known = max(known, day else known) }
+  end = min(leaving.last_day, leaving.final_pay?.on else leaving.last_day)
+  end.day_number() - known.day_number()
 }
