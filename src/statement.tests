@@ -1,5 +1,7 @@
+import time { Date }
 import ./case_file { Case }
-import ./samples { allowance_json, day, overpaid_slip, salary, underpaid_slip }
+import ./money { Money }
+import ./samples { allowance_json, day, five_slip_case, overpaid_slip, salary, underpaid_slip }
 import ./slips { Line, Slip }
 
 // The example before any event, with these slips in place of its own.
@@ -72,4 +74,23 @@ test "a row remarks on tax or pension only if it has some" {
 test "a cent of arrears is listed" {
   expect write(case_with([underpaid_slip("2026-12-31", 0.01)]).work_out())
     .ends_with("The employee owes nothing.\nThe employer owes the employee 0.01 in arrears.\n")
+}
+
+// Each 100.00 of the salary is 76.00 net, 19.00 of tax and 5.00 of pension.
+fn salary_slip(paid_on: Date, paid: Money, correct: Money = 3000) -> Slip {
+  lines: List<Line> = [Line { name: "salary", paid, correct }]
+  Slip { paid_on, lines, tax: money.share(paid, 19) - 200, pension: money.share(paid, 5) }
+}
+
+test "arrears that an old slip may have put right come with a warning" {
+  given = [salary_slip(day("2025-11-28"), 2800), salary_slip(day("2025-12-28"), 3200)]
+  expect write(Case { ..five_slip_case([]), slips: given }.work_out()).ends_with("""
+
+    The employee owes nothing.
+    The employer owes the employee 152.00 in arrears.
+    The employer owes the tax office 38.00 in arrears.
+    The employer owes the pension fund 10.00 in arrears.
+    Before paying arrears, check that no slip already put another right.
+
+    """)
 }
