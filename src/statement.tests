@@ -84,7 +84,7 @@ fn salary_slip(paid_on: Date, paid: Money, correct: Money = 3000) -> Slip {
 
 test "arrears that an old slip may have put right come with a warning" {
   given = [salary_slip(day("2025-11-28"), 2800), salary_slip(day("2025-12-28"), 3200)]
-  expect write(Case { ..five_slip_case([]), slips: given }.work_out()).ends_with("""
+  expect statement_of(given).ends_with("""
 
     The employee owes nothing.
     The employer owes the employee 152.00 in arrears.
@@ -93,4 +93,57 @@ test "arrears that an old slip may have put right come with a warning" {
     Before paying arrears, check that no slip already put another right.
 
     """)
+}
+
+const arrears_warning = "\nBefore paying arrears, check that no slip already put another right.\n"
+
+// The slips of the first three months are past the time limit.
+fn slip_day(month: Int) -> Date {
+  day("2025-10-28").plus_months(month) else panic("it's in range")
+}
+
+fn statement_of(take given: List<Slip>) -> Text {
+  write(Case { ..five_slip_case([]), slips: given }.work_out())
+}
+
+test "a mistake that a later slip put right never becomes arrears without a warning" (excess: i8) {
+  first = each(0..5)
+  second = each(first + 1..6)
+  text = statement_of([
+    salary_slip(slip_day(first), Amount(3000 + Int(excess))),
+    salary_slip(slip_day(second), Amount(3000 - Int(excess))),
+  ])
+  expect text.contains("owes the employee") == text.ends_with(arrears_warning)
+}
+
+test "the warning comes just when the employee has arrears and pay that's too old" (
+  excesses: [i8; 6],
+) {
+  var given = List<Slip>(), is_any_too_old = false, position = 0
+  for month, excess in excesses {
+    given.push(salary_slip(slip_day(month), Amount(3000 + Int(excess))))
+    if month < 3 and excess > 0 { is_any_too_old = true } else { position += excess }
+  }
+
+  text = statement_of(given)
+  expect text.ends_with(arrears_warning) == (position < 0 and is_any_too_old)
+  expect text.contains("Before paying") == text.ends_with(arrears_warning)
+}
+
+test "a correction that's moved between the slips' correct pay leaves only what wasn't put right" {
+  november = salary_slip(day("2025-11-28"), 2800, correct: 2800)
+  december = salary_slip(day("2025-12-28"), 3200, correct: 3200)
+  expect statement_of([november, december]) == "No slip was overpaid or underpaid.\n"
+
+  // December made up only 100.00 of the 200.00.
+  expect statement_of([
+    salary_slip(day("2025-11-28"), 2800, correct: 2900),
+    salary_slip(day("2025-12-28"), 3100, correct: 3100),
+  ])
+    .ends_with("""
+      The employer owes the employee 76.00 in arrears.
+      The employer owes the tax office 19.00 in arrears.
+      The employer owes the pension fund 5.00 in arrears.
+
+      """)
 }
