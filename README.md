@@ -110,6 +110,16 @@ rest too, if its limits allow all of it. So 760.00 at 150.00 a month, with a `sw
 a fifth deduction of 160.00. What's disputed is no part of the rest. A recorded deduction may sweep on
 the same terms, and needn't.
 
+## Warnings in the statement
+A warning is the statement's last line. It changes no figure, and isn't in the JSON.
+
+**"Before paying arrears, check that no slip already put another right."** The employee has both arrears
+and an amount that's too old, and the slips can't show whether one made up for the other. If it did, move
+the amount of the correction between the two slips' `correct`: lower it on the line that paid too little,
+and raise it on the line that paid too much. Leave `paid`, `tax` and `pension` as they really were. So if
+November paid 2,800.00 of 3,000.00 and December made it up with 3,200.00, give a `correct` of 2,800.00
+and 3,200.00. Neither slip then counts as wrong by that amount.
+
 ## What's proved
 These hold for every input that the library accepts, both for its calls and for a whole case. A rule
 that's about a particular call is proved of that call alone. None covers a call that panics or never ends.

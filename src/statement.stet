@@ -159,5 +159,11 @@ fn conclusion(schedule: Schedule, assessed: Assessment) -> Text {
     }
   }
 
+  // What's too old offsets no other slip's underpayment, though it may have been paid to make it
+  // up.
+  if assessed.employee.arrears > 0 and assessed.employee.too_old > 0 {
+    text.add("Before paying arrears, check that no slip already put another right.\n")
+  }
+
   text
 }
