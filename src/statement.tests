@@ -1,5 +1,5 @@
 import time { Date }
-import ./case_file { Case }
+import ./case_file { Case, Settled }
 import ./money { Money }
 import ./samples { allowance_json, day, five_slip_case, overpaid_slip, salary, underpaid_slip }
 import ./slips { Line, Slip }
@@ -146,4 +146,26 @@ test "a correction that's moved between the slips' correct pay leaves only what 
       The employer owes the pension fund 5.00 in arrears.
 
       """)
+}
+
+test "tax and pension that are claimed on waived pay come with a warning" {
+  events = [`{"type": "dispute", "amount": 760}`, `{"type": "ruling", "waived": 760}`]
+  expect write(five_slip_case(events).work_out()).ends_with("""
+    Outstanding                 240.00      0.00      190.00         50.00
+
+    The employee owes nothing.
+    The employee keeps 760.00 of the claim. Check that its tax and pension can still be reversed.
+
+    """)
+}
+
+test "what the employee keeps of the claim leaves out pay that was too old to claim" {
+  var case = Case.parse(allowance_json)
+  case.events.push(:written_off(Settled { party: :employee, amount: 1200 }))
+  expect write(case.work_out()).ends_with(
+    "\nThe employee keeps 1,200.00 of the claim. Check that its tax and pension can still be reversed.\n"
+  )
+
+  case.events.push(:written_off(Settled { party: :pension_fund, amount: 55 }))
+  expect write(case.work_out()).ends_with("\nThese deductions clear what the employee owes.\n")
 }
