@@ -543,13 +543,16 @@ fn expect_paydays(text: Str, paydays: [Payday]) {
   }
 }
 
+const warning_start = "The employee keeps "
+
 test "a statement shows the model's balances and deductions" (
   terms: Terms,
   wages: Wages,
   steps: Steps,
 ) {
   (case, model) = played(terms, wages, steps)
-  text = statement.write(case.work_out())
+  written = statement.write(case.work_out())
+  (text, _) = written.cut_text(warning_start)
   expect rows_of(text, "Recovered, with the offset") == [with_total(model.recovered)]
   expect rows_of(text, "Written off") == [with_total(model.written_off)]
   expect rows_of(text, "Outstanding") == [with_total(model.owed)]
@@ -567,5 +570,28 @@ test "a statement shows the model's balances and deductions" (
   if model.disputed > 0 {
     expect text.ends_with("{cents(model.disputed)} is disputed, and is held back until a ruling.\n")
     expect not text.contains("nothing") and not text.contains("clear")
+  }
+}
+
+test "a statement warns just while tax or pension is claimed on pay that the employee was let keep" (
+  terms: Terms,
+  wages: Wages,
+  steps: Steps,
+) {
+  // Drawn steps seldom settle all that the tax office or the fund owes.
+  opening: List<Step> = [
+    :dispute(40),
+    :receive(:tax_office, each(0, 38)),
+    :write_off(:pension_fund, each(0, 10)),
+  ]
+  (case, model) = played(terms, wages, opening + steps)
+  text = statement.write(case.work_out())
+  (_, warning) = text.cut_text(warning_start)
+  kept = model.written_off[0]
+  if kept > 0 and model.owed[1] + model.owed[2] > 0 {
+    expect warning
+      == "{cents(kept)} of the claim. Check that its tax and pension can still be reversed.\n"
+  } else {
+    expect warning is none
   }
 }
