@@ -120,6 +120,11 @@ and raise it on the line that paid too much. Leave `paid`, `tax` and `pension` a
 November paid 2,800.00 of 3,000.00 and December made it up with 3,200.00, give a `correct` of 2,800.00
 and 3,200.00. Neither slip then counts as wrong by that amount.
 
+**"The employee keeps 760.00 of the claim. Check that its tax and pension can still be reversed."** Events
+have waived or written off that much of the employee's debt, and the tax office or the fund still has
+something outstanding. The law on this varies. Where the tax or the pension can't be reversed, record
+`written_off` for `tax_office` or `pension_fund`. The line stays until neither has anything outstanding.
+
 ## What's proved
 These hold for every input that the library accepts, both for its calls and for a whole case. A rule
 that's about a particular call is proved of that call alone. None covers a call that panics or never ends.

@@ -31,7 +31,9 @@ pub fn write(outcome: Outcome) -> Text {
   }
 
   if not outcome.schedule.dues.is_empty() { sections.push(dues_section(outcome.schedule.dues)) }
-  sections.push(conclusion(outcome.schedule, assessed))
+  sections.push(
+    conclusion(outcome.schedule, assessed) + warnings(assessed, outcome.recovery.ledger)
+  )
   sections.join("\n")
 }
 
@@ -159,10 +161,23 @@ fn conclusion(schedule: Schedule, assessed: Assessment) -> Text {
     }
   }
 
-  // What's too old offsets no other slip's underpayment, though it may have been paid to make it
-  // up.
+  text
+}
+
+// What the figures can't settle, and payroll has to check.
+fn warnings(assessed: Assessment, books: Ledger) -> Text {
+  var text = ""
+
+  // Pay that's too old offsets no other slip, though it may have been paid to put one right.
   if assessed.employee.arrears > 0 and assessed.employee.too_old > 0 {
     text.add("Before paying arrears, check that no slip already put another right.\n")
+  }
+
+  // What was written off from the start was never part of the claim.
+  kept = books.employee.written_off - Ledger.new(assessed).employee.written_off
+  if kept > 0 and (books.tax_office.outstanding > 0 or books.pension_fund.outstanding > 0) {
+    text.add("The employee keeps {shown(kept)} of the claim. ")
+    text.add("Check that its tax and pension can still be reversed.\n")
   }
 
   text

@@ -118,6 +118,7 @@ test "a ruling writes off what's waived, frees what's released, and leaves the r
 
     After these deductions, only what's disputed is left.
     100.00 is disputed, and is held back until a ruling.
+    The employee keeps 100.00 of the claim. Check that its tax and pension can still be reversed.
 
     """)
 }
