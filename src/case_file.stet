@@ -193,6 +193,10 @@ pub fn Case.work_out(self) -> Outcome
     invariant every count in 0..=index { spares_disputed(assessed, @events[..count]) }
     invariant follows_last_plan(progress.repayment, @events[..index])
     invariant has_ruling_dates(progress, @events[..index]) and follows_rulings(@events[..index])
+    invariant if expects_deductions {
+      every done in @events[..index] { done.states_deductions() }
+    }
+
     invariant records(progress.history, @events[..index], permitted, assessed)
 
     apply(edit progress, event, permitted, expects_deductions) catch e {
