@@ -102,3 +102,18 @@ case["events"] = [
 schedule = json.loads(run("--json"))["schedule"]
 assert len(schedule["dues"]) == months and schedule["dues"][-1] == {"on": "9999-12-31", "amount": 1}
 assert run().endswith(f"{disputed:,}.00 is disputed, and is held back until a ruling.\n")
+
+# Each week has a ruling that releases 1.00, and they're given from the last week back. So only the
+# calendar's last pay is still to come.
+case["events"] = [{"type": "dispute", "amount": SLIPS * 152}] + [
+    {"type": "ruling", "on": day, "released": 1} for day in reversed(pay_days)
+]
+schedule = json.loads(run("--json"))["schedule"]
+assert [row["on"] for row in schedule["installments"]] == pay_days[-1:]
+assert schedule["remainder"] == weeks - 10
+
+# Someone leaves on the calendar's last day, and the forecast stops a few weeks short of it.
+case["events"] = [{"type": "leaving", "last_day": "9999-12-31"}]
+for weeks_short, next_step in [(4, "invoice"), (5, "await_more_pay")]:
+    case["future_pay"][0]["times"] = weeks - weeks_short
+    assert json.loads(run("--json"))["schedule"]["next_step"] == next_step
