@@ -98,6 +98,8 @@ The brief names no country, so the law comes in through the employer's tables.
 - A due stays listed until it's paid, whatever its date. Dues may fall before a leaver's last pay.
 - Only a due that would be listed can be past the year 9999, so a plan that was replaced, or that has
   no remainder to collect, refuses no case. The refusal names the latest plan's event.
+- What the statement says that the employee keeps is the waivers and the employee's `written_off` events.
+  It leaves out pay that was too old to claim, and a write-off that's only proposed.
 - No amount may be above 1,000,000,000,000. Nor may a slip's gross, a day's deductions, or the total
   overpaid or underpaid.
 - A negative amount in an event is refused as the file is read, so the message gives its path, such as

@@ -129,9 +129,10 @@ something outstanding. The law on this varies. Where the tax or the pension can'
 These hold for every input that the library accepts, both for its calls and for a whole case. A rule
 that's about a particular call is proved of that call alone. None covers a call that panics or never ends.
 
-The rules go by the dates and figures that are handed in. Nothing checks that a forecast is complete,
-that two dates aren't really the same pay, or that an event wasn't entered twice. Below, a *notice* is a
-`leaving` event, and the *final pay* is the one that the latest notice at the time names.
+The rules go by the dates and figures that are handed in. Beyond the 31 days above, nothing checks that a
+forecast is complete. Nor does anything check that two dates aren't really the same pay, or that an event
+wasn't entered twice. Below, a *notice* is a `leaving` event, and the *final pay* is the one that the
+latest notice at the time names.
 
 **The claim**
 - The overpayment is the sum of what each line was paid too much. Its tax and pension are what the
@@ -158,6 +159,8 @@ that two dates aren't really the same pay, or that an event wasn't entered twice
 - Other deductions give way to it only if they rank strictly lower, from the lowest up, and no further
   than the protected amount needs. For recorded pay, the displaced amounts and the take-home are what
   payroll should have made them. The library isn't told whether it did.
+- A whole case whose forecast lists a deduction is accepted only if each `pay` event and `final_pay`
+  gives its own `deductions`.
 - Apart from the final pay, a deduction keeps to the last agreement that covers its day. It's above the
   installment only if it clears all that's undisputed, and then by no more than the `sweep`. A pause
   takes nothing.
@@ -180,8 +183,11 @@ that two dates aren't really the same pay, or that an event wasn't entered twice
 **Disputes and dues**
 - What's disputed is the disputes less the rulings, and is still outstanding after every event. So
   nothing but a ruling lets it be deducted, received or written off.
+- Once there's a dated ruling, no pay from before that date is planned, recorded or named as the final
+  pay, whatever events follow. So nothing that it releases is deducted from such pay.
 - The planned deductions, the remainder and what's disputed add up to what the employee owes, and
-  `next_step` follows the table above. So nothing that's disputed is planned, invoiced or collected.
+  `next_step` follows the table above. So nothing that's disputed is planned, invoiced or collected, and
+  no invoice or write-off is proposed while a leaver's pay ends over 31 days after all that's known.
 - Dues add up to the remainder. They fall monthly under the latest plan, from the first that the
   employee's receipts since then haven't paid. Each is a whole installment, except that the first may
   be partly paid, and the last may be less.
@@ -196,9 +202,10 @@ that two dates aren't really the same pay, or that an event wasn't entered twice
 
 ## What's only tested
 The proofs start from a case that has been read, and stop at the outcome and the text of its JSON.
-- Reading case files, the names in the JSON, the statement, the messages and the command itself.
+- Reading case files, the names in the JSON, the statement and its warnings, the messages and the
+  command itself.
 - That `work_out` accepts every valid case, such as one whose dues end by the year 9999 only because
-  deductions are planned.
+  deductions are planned, or one that leaves out `deductions` when its forecast has none.
 - That a whole case, run again with a change of limits, has the same deductions before that change.
 - That a whole case, run again with each planned deduction as a `pay` event, is accepted, shows the
   same take-home and displaced amounts as were planned, and keeps the rest of its schedule, except that
