@@ -1,4 +1,5 @@
 import ./ledger { Balance }
+import ./sample_events { leaving, paid, pay_day }
 import ./samples { allowance_json, day, five_slip_case }
 
 fn sample_case() -> Case { Case.parse(allowance_json) }
@@ -128,13 +129,11 @@ fn summary(installments: [Installment]) -> List<Text> {
   installments.map(each => "{each.on} takes {each.recovery}, leaves {each.take_home}")
 }
 
-const january_pay = `{"type": "pay", "on": "2027-01-31", "net": 2050, "recovered": 205}`
-
 test "a rise in the protected amount spares later pay, and lets an earlier deduction stand" {
   outcome = case_with(
     `{"from": "2027-02-28", "protected": 1900}, {"from": "2027-04-01", "percent": 5}`,
     `{"on": "2027-01-31", "times": 4, "net": 2050}`,
-    january_pay,
+    paid("2027-01-31", 205, net: 2050),
   ).work_out()
   expect summary(outcome.recovery.history) == ["2027-01-31 takes 205.00, leaves 1845.00"]
   expect summary(outcome.schedule.installments) == [
@@ -148,10 +147,11 @@ test "a rise in the protected amount spares later pay, and lets an earlier deduc
 test "a recorded deduction that breaks its own day's limits is refused" {
   change =
     each(`{"from": "2027-01-31", "protected": 1900}`, `{"from": "2020-01-01", "protected": 1900}`)
-  expect case_with(change, events: january_pay).work_out() fails CaseError.refused_event(
-    1,
-    "at most 150.00 can be recovered from the pay of 2027-01-31, and not 205.00",
-  )
+  expect case_with(change, events: paid("2027-01-31", 205, net: 2050))
+    .work_out() fails CaseError.refused_event(
+      1,
+      "at most 150.00 can be recovered from the pay of 2027-01-31, and not 205.00",
+    )
 }
 
 test "changes whose dates don't rise, or whose figures are out of range, are refused" {
@@ -174,7 +174,7 @@ test "month-end pay from February isn't planned again beside the final pay" {
   case = case_with(
     "",
     `{"on": "2027-02-28", "times": 12, "interval": "month_end", "net": 2480}`,
-    `{"type": "leaving", "last_day": "2027-03-31", "final_pay": {"on": "2027-03-31", "net": 2480}}`,
+    leaving("2027-03-31", pay_day("2027-03-31")),
   )
   expect case.work_out().schedule.installments.map(each => "{each.on}")
     == ["2027-02-28", "2027-03-31"]
@@ -186,8 +186,7 @@ test "a leaver's month-end pay meets several changes of limits" {
       + `{"from": "2027-05-01", "final_percent": 50}`,
     `{"on": "2027-02-28", "times": 12, "interval": "month_end", "net": 2480, `
       + `"deductions": {"savings": 150}}`,
-    `{"type": "leaving", "last_day": "2027-04-30", `
-      + `"final_pay": {"on": "2027-04-30", "net": 2480, "deductions": {"savings": 150}}}`,
+    leaving("2027-04-30", pay_day("2027-04-30", deductions: `{"savings": 150}`)),
   ).work_out().schedule
   expect summary(schedule.installments) == [
     "2027-02-28 takes 248.00, leaves 2082.00",
@@ -215,11 +214,8 @@ test "month-end pay is planned once a month up to the final pay, wherever it sta
     return
   }
 
-  notice =
-    `{"type": "leaving", "last_day": "DAY", "final_pay": {"on": "DAY", "net": 1801}}`.replace(
-      "DAY",
-      "{month_ends[months_worked - 1]}",
-    )
+  last_day = "{month_ends[months_worked - 1]}"
+  notice = leaving(last_day, pay_day(last_day, 1801))
   planned = case_with("", run, notice).work_out().schedule.installments
   expect planned.map(each => each.on) == month_ends[..months_worked]
 }
@@ -242,10 +238,7 @@ const pay_with_support =
   `{"on": "2027-01-28", "net": 2480, "times": 12, "deductions": {"child_support": 600}}`
 
 test "pay that leaves out its deductions is refused if the forecast has some" {
-  event = each(
-    `{"type": "leaving", "last_day": "2027-01-28", "final_pay": {"on": "2027-01-28", "net": 2480}}`,
-    `{"type": "pay", "on": "2027-01-28", "net": 2480, "recovered": 248}`,
-  )
+  event = each(leaving("2027-01-28", pay_day("2027-01-28")), paid("2027-01-28", 248))
   expect five_slip_case([event], pay_with_support).work_out() fails CaseError.refused_event(
     1,
     "`deductions` has to be given, since the forecast has some. Write \{} if there are none",
@@ -255,9 +248,8 @@ test "pay that leaves out its deductions is refused if the forecast has some" {
 test "empty deductions mean that there are none" {
   outcome = five_slip_case(
     [
-      `{"type": "pay", "on": "2027-01-28", "net": 2480, "recovered": 248, "deductions": {}}`,
-      `{"type": "leaving", "last_day": "2027-02-28", `
-        + `"final_pay": {"on": "2027-02-28", "net": 2480, "deductions": {"child_support": 600}}}`,
+      paid("2027-01-28", 248, deductions: `{}`),
+      leaving("2027-02-28", pay_day("2027-02-28", deductions: `{"child_support": 600}`)),
     ],
     pay_with_support,
   ).work_out()

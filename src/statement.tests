@@ -1,6 +1,7 @@
 import time { Date }
 import ./case_file { Case, Settled }
 import ./money { Money }
+import ./sample_events { dispute, ruling }
 import ./samples { allowance_json, day, five_slip_case, overpaid_slip, salary, underpaid_slip }
 import ./slips { Line, Slip }
 
@@ -149,7 +150,7 @@ test "a correction that's moved between the slips' correct pay leaves only what 
 }
 
 test "tax and pension that are claimed on waived pay come with a warning" {
-  events = [`{"type": "dispute", "amount": 760}`, `{"type": "ruling", "waived": 760}`]
+  events = [dispute(760), ruling(waived: 760)]
   expect write(five_slip_case(events).work_out()).ends_with("""
     Outstanding                 240.00      0.00      190.00         50.00
 
