@@ -1,6 +1,7 @@
 import ./ledger { Balance }
+import ./sample_cases { five_slip_case, overpaid_months, summary }
 import ./sample_events { leaving, paid, pay_day }
-import ./samples { allowance_json, day, five_slip_case }
+import ./samples { allowance_json, day }
 
 fn sample_case() -> Case { Case.parse(allowance_json) }
 
@@ -110,31 +111,20 @@ test "values that make no sense are refused as they're read" {
   expect edited(from, to) fails json.Error { .. }
 }
 
-// The employee owes 1,520.00. Until a change, 1,800.00 is protected and 10% can be recovered.
-fn case_with(changes: Str, future_pay: Str = "", events: Str = "") -> Case {
-  Case.parse("""
-    \{"claimed_on": "2027-01-08",
-    "tables": \{"claim_months": 12, "pension_refund_months": 24, "tax_years": [
-      \{"from": "2026-01-01", "to": "2026-12-31", "open_until": "2028-03-31",
-      "tax": [\{"above": 1000, "percent": 20}], "pension": [\{"above": 0, "percent": 5}]}]},
-    "permitted_deductions": \{"protected": 1800, "percent": 10, "recovery_priority": 2,
-      "priorities": \{"savings": 3}, "changes": [{changes}]},
-    "slips": [\{"paid_on": "2026-12-31", "tax": 750, "pension": 250,
-      "lines": [\{"name": "salary", "paid": 5000, "correct": 3000}]}],
-    "future_pay": [{future_pay}], "events": [{events}]}
-    """)
-}
-
-fn summary(installments: [Installment]) -> List<Text> {
-  installments.map(each => "{each.on} takes {each.recovery}, leaves {each.take_home}")
+// The employee owes 1,520.00, and there's no final percentage until a change gives one.
+fn with_twice_the_debt(take case: Case) -> Case {
+  case.slips = overpaid_months(10)
+  case.permitted_deductions.final_percent = none
+  case
 }
 
 test "a rise in the protected amount spares later pay, and lets an earlier deduction stand" {
-  outcome = case_with(
-    `{"from": "2027-02-28", "protected": 1900}, {"from": "2027-04-01", "percent": 5}`,
+  case = five_slip_case(
+    [paid("2027-01-31", 205, net: 2050)],
     `{"on": "2027-01-31", "times": 4, "net": 2050}`,
-    paid("2027-01-31", 205, net: 2050),
-  ).work_out()
+    changes: `{"from": "2027-02-28", "protected": 1900}, {"from": "2027-04-01", "percent": 5}`,
+  )
+  outcome = with_twice_the_debt(case).work_out()
   expect summary(outcome.recovery.history) == ["2027-01-31 takes 205.00, leaves 1845.00"]
   expect summary(outcome.schedule.installments) == [
     "2027-02-28 takes 150.00, leaves 1900.00",
@@ -147,11 +137,11 @@ test "a rise in the protected amount spares later pay, and lets an earlier deduc
 test "a recorded deduction that breaks its own day's limits is refused" {
   change =
     each(`{"from": "2027-01-31", "protected": 1900}`, `{"from": "2020-01-01", "protected": 1900}`)
-  expect case_with(change, events: paid("2027-01-31", 205, net: 2050))
-    .work_out() fails CaseError.refused_event(
-      1,
-      "at most 150.00 can be recovered from the pay of 2027-01-31, and not 205.00",
-    )
+  case = five_slip_case([paid("2027-01-31", 205, net: 2050)], changes: change)
+  expect case.work_out() fails CaseError.refused_event(
+    1,
+    "at most 150.00 can be recovered from the pay of 2027-01-31, and not 205.00",
+  )
 }
 
 test "changes whose dates don't rise, or whose figures are out of range, are refused" {
@@ -164,30 +154,29 @@ test "changes whose dates don't rise, or whose figures are out of range, are ref
     `{"from": "2027-05-01", "final_percent": 101}`,
     `{"from": "2027-05-01", "recovery_priority": 1}`,
   )
-  expect case_with(`{"from": "2027-04-01", "protected": 1900}, ` + second) fails json.Error {
-    path,
-    ..,
-  } and path.starts_with("permitted_deductions.changes")
+  both = `{"from": "2027-04-01", "protected": 1900}, ` + second
+  expect five_slip_case([], changes: both) fails json.Error { path, .. }
+    and path.starts_with("permitted_deductions.changes")
 }
 
 test "month-end pay from February isn't planned again beside the final pay" {
-  case = case_with(
-    "",
+  case = five_slip_case(
+    [leaving("2027-03-31", pay_day("2027-03-31"))],
     `{"on": "2027-02-28", "times": 12, "interval": "month_end", "net": 2480}`,
-    leaving("2027-03-31", pay_day("2027-03-31")),
   )
   expect case.work_out().schedule.installments.map(each => "{each.on}")
     == ["2027-02-28", "2027-03-31"]
 }
 
 test "a leaver's month-end pay meets several changes of limits" {
-  schedule = case_with(
-    `{"from": "2027-03-01", "percent": 20}, {"from": "2027-04-01", "protected": 1900}, `
-      + `{"from": "2027-05-01", "final_percent": 50}`,
+  case = five_slip_case(
+    [leaving("2027-04-30", pay_day("2027-04-30", deductions: `{"savings": 150}`))],
     `{"on": "2027-02-28", "times": 12, "interval": "month_end", "net": 2480, `
       + `"deductions": {"savings": 150}}`,
-    leaving("2027-04-30", pay_day("2027-04-30", deductions: `{"savings": 150}`)),
-  ).work_out().schedule
+    changes: `{"from": "2027-03-01", "percent": 20}, {"from": "2027-04-01", "protected": 1900}, `
+      + `{"from": "2027-05-01", "final_percent": 50}`,
+  )
+  schedule = with_twice_the_debt(case).work_out().schedule
   expect summary(schedule.installments) == [
     "2027-02-28 takes 248.00, leaves 2082.00",
     "2027-03-31 takes 496.00, leaves 1834.00",
@@ -210,13 +199,13 @@ test "month-end pay is planned once a month up to the final pay, wherever it sta
   month_ends = days.filter(on => on.plus_days(1)?.day == 1)
   run = `{"on": "DAY", "times": 15, "interval": "month_end", "net": 1801}`.replace("DAY", "{first}")
   if first != month_ends[0] {
-    expect case_with("", run) fails json.Error { reason, .. } and reason.contains("month_end")
+    expect five_slip_case([], run) fails json.Error { reason, .. } and reason.contains("month_end")
     return
   }
 
   last_day = "{month_ends[months_worked - 1]}"
   notice = leaving(last_day, pay_day(last_day, 1801))
-  planned = case_with("", run, notice).work_out().schedule.installments
+  planned = five_slip_case([notice], run).work_out().schedule.installments
   expect planned.map(each => each.on) == month_ends[..months_worked]
 }
 

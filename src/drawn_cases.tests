@@ -14,11 +14,9 @@ import ./json_report
 import ./money { Amount, Money, Rate }
 import ./recovery { NextStep, Ruling, Schedule }
 import ./repayment { Due, Plan }
-import ./samples { day, sample_tables }
+import ./samples { cents, day, sample_tables }
 import ./slips { Line, Slip }
 import ./statement
-
-fn cents(count: Int) -> Money { Amount.units(count) }
 
 type Week = Int where -1 <= it <= 8
 

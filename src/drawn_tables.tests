@@ -3,11 +3,10 @@
 import time { Date }
 import ./assessment { Account, AssessmentError }
 import ./findings { Party, Standing }
-import ./money { Amount, Money, Rate }
+import ./money { Money, Rate }
+import ./samples { cents }
 import ./slips { Line, Slip, SlipError, Split, Treatment }
 import ./tables { Band, Bands, Basis, Tables, TaxYear }
-
-fn cents(count: Int) -> Money { Amount.units(count) }
 
 // There are few dates, so that slips often fall on a limit's last day or the one after it. They run
 // from November 2027, over a new year and a leap day.

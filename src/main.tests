@@ -1,6 +1,7 @@
 // These tests run the real main on a simulated machine.
 import json
 import server/scenarios { CommandResult, run_command, start_command }
+import ./sample_cases { five_slip_case }
 import ./samples { allowance_json }
 
 fn with_tool(scene: fn()) {
@@ -102,16 +103,10 @@ test "a reader that goes away ends the tool with 141" with scenarios {
 }
 
 test "a tax year that closes before it ends is refused" with scenarios {
-  mistyped = """
-    \{"claimed_on": "2027-01-08",
-    "tables": \{"claim_months": 12, "pension_refund_months": 24, "closed_tax_basis": "gross",
-      "tax_years": [\{"from": "2026-01-01", "to": "2026-12-31", "open_until": "2026-03-31",
-      "tax": [\{"above": 1000, "percent": 20}], "pension": [\{"above": 0, "percent": 5}]}]},
-    "permitted_deductions": \{"protected": 1800, "percent": 10, "recovery_priority": 2},
-    "slips": [\{"paid_on": "2026-12-31", "tax": 845, "pension": 275,
-      "lines": [\{"name": "salary", "paid": 5500, "correct": 3000}]}]}
-    """
-  message = `"tables.tax_years[0]": open_until can't be before the tax year's end`
+  var case = five_slip_case([])
+  case.tables.closed_tax_basis = :gross
+  mistyped = json.encode(case).replace("2028-03-31", "2026-03-31")
+  message = `"tables.tax_years[1]": open_until can't be before the tax year's end`
   with_tool(() => {
     expect run_command("--json", input: mistyped)
       == CommandResult { exit_code: 1, stderr: "overpaid: {message}\n" }

@@ -2,13 +2,11 @@
 import time { Date }
 import ./assessment { Account }
 import ./deductions { Deduction, Limits, Pay }
-import ./money { Amount, Money }
+import ./money
 import ./recovery { Leaving, Policy, Recovery }
-import ./samples { day, sample_tables }
+import ./samples { cents, day, sample_tables }
 import ./slips { Line, Slip, Treatment }
 import ./tables { Basis, Tables }
-
-fn cents(count: Int) -> Money { Amount.units(count) }
 
 // Amounts are spread over all of the sample's tax bands.
 type Item { paid: u16, correct: u16, is_right: Bool, treatment: Treatment }

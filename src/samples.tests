@@ -1,11 +1,12 @@
 // Values that the tests of several modules share.
 import time { Date }
-import ./case_file { Case }
-import ./money { Money }
+import ./money { Amount, Money }
 import ./slips { Line, Slip }
 import ./tables { Band, Bands, Tables, TaxYear }
 
 pub fn day(text: Str) -> Date { Date.read(text) else panic("a test's dates are valid") }
+
+pub fn cents(count: Int) -> Money { Amount.units(count) }
 
 pub fn tax_bands() -> Bands {
   [Band { above: 1000, percent: 20 }, Band { above: 4000, percent: 40 }]
@@ -45,23 +46,3 @@ pub fn underpaid_slip(paid_on: Str, missing: Money) -> Slip {
 }
 
 pub const allowance_json: Str = embed "../examples/allowance.json"
-
-pub const monthly_pay = `{"on": "2027-01-28", "net": 2480, "times": 12}`
-
-// Five slips were overpaid, so the employee owes 760.00, the tax office 190.00 and the fund 50.00.
-// 1,800.00 is protected, and 10% can be recovered, or 50% of a final pay.
-pub fn five_slip_case(events: [Str], future_pay: Str = monthly_pay) -> Case {
-  var case = Case.parse("""
-    \{"claimed_on": "2027-01-10",
-    "tables": \{"claim_months": 12, "pension_refund_months": 24, "tax_years": []},
-    "permitted_deductions": \{"protected": 1800, "percent": 10, "final_percent": 50,
-      "recovery_priority": 2, "priorities": \{"child_support": 1}},
-    "slips": [], "future_pay": [{future_pay}], "events": [{events.join(", ")}]}
-    """)
-  case.tables.tax_years = [
-    TaxYear { ..tax_year(2025), open_until: day("2027-03-31") },
-    tax_year(2026),
-  ]
-  case.slips = ["08", "09", "10", "11", "12"].map(month => overpaid_slip("2026-{month}-28"))
-  case
-}

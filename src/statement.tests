@@ -1,21 +1,22 @@
 import time { Date }
 import ./case_file { Case, Settled }
 import ./money { Money }
+import ./sample_cases { five_slip_case }
 import ./sample_events { dispute, ruling }
-import ./samples { allowance_json, day, five_slip_case, overpaid_slip, salary, underpaid_slip }
+import ./samples { allowance_json, day, overpaid_slip, salary, underpaid_slip }
 import ./slips { Line, Slip }
 
 // The example before any event, with these slips in place of its own.
-fn case_with(take given: List<Slip>) -> Case {
+fn example_with_slips(take given: List<Slip>) -> Case {
   Case { ..Case.parse(allowance_json), slips: given, events: [] }
 }
 
 test "a case with no mistakes says so" {
-  expect write(case_with([]).work_out()) == "No slip was overpaid or underpaid.\n"
+  expect write(example_with_slips([]).work_out()) == "No slip was overpaid or underpaid.\n"
 }
 
 test "arrears are listed for each party" {
-  expect write(case_with([underpaid_slip("2026-12-31", 100)]).work_out()).ends_with("""
+  expect write(example_with_slips([underpaid_slip("2026-12-31", 100)]).work_out()).ends_with("""
     The employee owes nothing.
     The employer owes the employee 76.00 in arrears.
     The employer owes the tax office 19.00 in arrears.
@@ -30,7 +31,7 @@ test "arrears aren't shown as part of the overpayment" {
     overpaid_slip("2026-11-30"),
     underpaid_slip("2026-12-31", 300),
   ]
-  case = Case { ..case_with(given), tables: samples.sample_tables() }
+  case = Case { ..example_with_slips(given), tables: samples.sample_tables() }
   expect write(case.work_out()).contains("""
     Assessment                  Total  Employee  Tax office  Pension fund
     Overpaid                   400.00    304.00       76.00         20.00
@@ -42,7 +43,7 @@ test "arrears aren't shown as part of the overpayment" {
 }
 
 test "the last line says what becomes of the employee's debt" {
-  var case = case_with([overpaid_slip("2026-12-31")])
+  var case = example_with_slips([overpaid_slip("2026-12-31")])
   expect write(case.work_out()).ends_with("\nThese deductions clear what the employee owes.\n")
 
   case.future_pay = []
@@ -56,7 +57,7 @@ test "the last line says what becomes of the employee's debt" {
 }
 
 test "tax that the employee is asked for is marked" {
-  var case = case_with([overpaid_slip("2025-12-31")])
+  var case = example_with_slips([overpaid_slip("2025-12-31")])
   case.tables.closed_tax_basis = :gross
   expect write(case.work_out()).contains("tax closed (gross basis), pension closed\n")
 }
@@ -66,14 +67,14 @@ test "a row remarks on tax or pension only if it has some" {
   taxed = Slip { paid_on: day("2025-12-30"), lines: [salary(), car], tax: 410, pension: 150 }
   small = Line { name: "bonus", paid: 200, correct: 0 }
   untaxed = Slip { paid_on: day("2025-12-31"), lines: [small], tax: 0, pension: 10 }
-  expect write(case_with([taxed, untaxed]).work_out()).contains("""
+  expect write(example_with_slips([taxed, untaxed]).work_out()).contains("""
     2025-12-30 overpaid  200.00  160.00  40.00     0.00  tax closed
     2025-12-31 overpaid  200.00  190.00   0.00    10.00  pension closed
     """)
 }
 
 test "a cent of arrears is listed" {
-  expect write(case_with([underpaid_slip("2026-12-31", 0.01)]).work_out())
+  expect write(example_with_slips([underpaid_slip("2026-12-31", 0.01)]).work_out())
     .ends_with("The employee owes nothing.\nThe employer owes the employee 0.01 in arrears.\n")
 }
 

@@ -1,48 +1,22 @@
 // Whole cases with agreements, disputes and repayment plans.
 import json
 import ./case_file { Case, CaseError, Outcome }
-import ./deductions { Installment }
 import ./json_report
 import ./ledger { Balance }
 import ./money { Amount, Money }
 import ./recovery { Schedule }
 import ./repayment { Plan }
+import ./sample_cases {
+  amounts_planned, dues_after, expect_refused, five_slip_case, month_end_pay, monthly_pay, summary,
+}
 import ./sample_events {
   agreement, dispute, leaving, paid, pay_day, plan, received, ruling, written_off,
 }
-import ./samples { five_slip_case }
 import ./statement
 
-const month_ends = `{"on": "2027-01-31", "net": 2480, "interval": "month_end", "times": 12}`
-
-// The employee owes 760.00. 1,800.00 is protected, and 10% can be recovered.
-fn case_with(events: [Str], future_pay: Str = month_ends) -> Case {
-  Case.parse("""
-    \{"claimed_on": "2027-01-08",
-    "tables": \{"claim_months": 12, "pension_refund_months": 24, "tax_years": [
-      \{"from": "2026-01-01", "to": "2026-12-31", "open_until": "2028-03-31",
-      "tax": [\{"above": 1000, "percent": 20}], "pension": [\{"above": 0, "percent": 5}]}]},
-    "permitted_deductions": \{"protected": 1800, "percent": 10, "recovery_priority": 2},
-    "slips": [\{"paid_on": "2026-12-31", "tax": 560, "pension": 200, "lines": [
-      \{"name": "salary", "paid": 3000, "correct": 3000},
-      \{"name": "allowance", "paid": 1000, "correct": 0}]}],
-    "future_pay": [{future_pay}], "events": [{events.join(", ")}]}
-    """)
-}
-
-fn summary(installments: [Installment]) -> List<Text> {
-  installments.map(each => "{each.on} takes {each.recovery}, leaves {each.take_home}")
-}
-
-fn expect_refused(events: [Str], reason: Str) {
-  expect case_with(events).work_out() fails CaseError.refused_event(number, given)
-    and number == events.size
-    and given == reason
-}
-
 test "an installment stays the same as pay varies, and what the limits cut isn't caught up" {
-  schedule = case_with(
-    [agreement("2027-01-08", 150)],
+  schedule = five_slip_case(
+    [agreement("2027-01-10", 150)],
     `{"on": "2027-01-31", "net": 2480}, {"on": "2027-02-28", "net": 3100}, `
       + `{"on": "2027-03-31", "net": 1900}, `
       + `{"on": "2027-04-30", "net": 2480, "interval": "month_end", "times": 6}`,
@@ -59,14 +33,15 @@ test "an installment stays the same as pay varies, and what the limits cut isn't
 }
 
 test "an agreement resumes after a pause, and doesn't limit the final pay" {
-  var case = case_with([
-    agreement("2027-01-08", 150),
-    paid("2027-01-31", 150),
-    agreement("2027-02-28", 0, until: "2027-03-31"),
-    leaving("2027-05-15", pay_day("2027-05-31", 2100)),
-  ])
-  case.permitted_deductions.final_percent = 50
-  outcome = case.work_out()
+  outcome = five_slip_case(
+    [
+      agreement("2027-01-10", 150),
+      paid("2027-01-31", 150),
+      agreement("2027-02-28", 0, until: "2027-03-31"),
+      leaving("2027-05-15", pay_day("2027-05-31", 2100)),
+    ],
+    month_end_pay,
+  ).work_out()
   expect summary(outcome.recovery.history) == ["2027-01-31 takes 150.00, leaves 2330.00"]
   expect summary(outcome.schedule.installments) == [
     "2027-02-28 takes 0.00, leaves 2480.00",
@@ -96,8 +71,10 @@ test "an agreement that ends before it starts, or reaches back to recorded pay, 
 }
 
 test "a ruling writes off what's waived, frees what's released, and leaves the rest disputed" {
-  outcome = case_with([dispute(400), paid("2027-01-31", 248), ruling(waived: 100, released: 200)])
-    .work_out()
+  outcome = five_slip_case(
+    [dispute(400), paid("2027-01-31", 248), ruling(waived: 100, released: 200)],
+    month_end_pay,
+  ).work_out()
   expect outcome.recovery.ledger.employee
     == Balance { recovered: 248, written_off: 100, outstanding: 412 }
   expect summary(outcome.schedule.installments)
@@ -123,7 +100,7 @@ test "no receipt, write-off, deduction or second dispute can take what's dispute
     [dispute(400), too_much],
     "360.01 is more than the 360.00 that's owed and isn't disputed",
   )
-  expect case_with([dispute(400), all_the_rest]).work_out().schedule.next_step == :await_ruling
+  expect five_slip_case([dispute(400), all_the_rest]).work_out().schedule.next_step == :await_ruling
   expect_refused(
     [dispute(611), paid("2027-01-31", 150)],
     "at most 149.00 can be recovered from the pay of 2027-01-31, and not 150.00",
@@ -144,7 +121,7 @@ test "a ruling on more than is disputed is refused" {
 }
 
 test "a small remainder isn't written off beside a large dispute" {
-  var case = case_with([dispute(740), leaving("2027-01-15")])
+  var case = five_slip_case([dispute(740), leaving("2027-01-15")])
   case.permitted_deductions.write_off_up_to = each(25, 759.99)
   expect case.work_out().schedule
     == Schedule { installments: [], remainder: 20, next_step: :invoice, disputed: 740 }
@@ -160,7 +137,7 @@ test "a small remainder isn't written off beside a large dispute" {
 }
 
 test "a debt that's all disputed has no deductions, and isn't called nothing" {
-  outcome = case_with([dispute(760), ruling()]).work_out()
+  outcome = five_slip_case([dispute(760), ruling()]).work_out()
   expect outcome.schedule
     == Schedule { installments: [], remainder: 0, next_step: :await_ruling, disputed: 760 }
   expect statement.write(outcome).ends_with("""
@@ -171,13 +148,13 @@ test "a debt that's all disputed has no deductions, and isn't called nothing" {
     """)
 }
 
-fn dues_after(events: [Str]) -> List<Text> {
-  case_with(events).work_out().schedule.dues.map(due => "{due.on} {due.amount}")
-}
-
 test "what's received after a plan pays its earliest dues" {
-  outcome = case_with([leaving("2027-01-15"), received(60), plan("2027-01-31", 200), received(250)])
-    .work_out()
+  outcome = five_slip_case([
+    leaving("2027-01-15"),
+    received(60),
+    plan("2027-01-31", 200),
+    received(250),
+  ]).work_out()
   expect json.parse(json_report.write(outcome)).at("schedule").json()
     == `{"installments":[],"remainder":450.00,"next_step":"collect","disputed":0.00,"dues":[`
       + `{"on":"2027-02-28","amount":150.00},{"on":"2027-03-31","amount":200.00},`
@@ -196,7 +173,7 @@ test "what's received after a plan pays its earliest dues" {
 
 test "a dispute shortens a plan from its end, and what's left is collected however small" {
   var case =
-    case_with([leaving("2027-01-15"), plan("2027-02-15", 250), received(500), dispute(240)])
+    five_slip_case([leaving("2027-01-15"), plan("2027-02-15", 250), received(500), dispute(240)])
   case.permitted_deductions.write_off_up_to = 300
   schedule = case.work_out().schedule
   expect schedule.remainder == 20 and schedule.disputed == 240 and schedule.next_step == :collect
@@ -204,11 +181,11 @@ test "a dispute shortens a plan from its end, and what's left is collected howev
 }
 
 test "a later plan starts afresh, and a later notice keeps the plan" {
-  first = plan("2027-01-08", 300)
+  first = plan("2027-01-10", 300)
   expect dues_after([leaving("2027-01-15"), first, received(360), plan("2027-06-01", 250)])
     == ["2027-06-01 250.00", "2027-07-01 150.00"]
-  expect dues_after([leaving("2027-01-15"), first, received(100), leaving("2027-01-31")])
-    == ["2027-01-08 200.00", "2027-02-08 212.00"]
+  expect dues_after([leaving("2027-01-15"), first, received(100), leaving("2027-01-28")])
+    == ["2027-01-10 200.00", "2027-02-10 212.00"]
 }
 
 test "a plan is refused for someone who stays, with no installment, or before the claim" {
@@ -218,14 +195,14 @@ test "a plan is refused for someone who stays, with no installment, or before th
     "a repayment plan's installment must be above 0",
   )
   expect_refused(
-    [leaving("2027-01-15"), plan("2027-01-07", 1)],
-    "the due of 2027-01-07 is earlier than the claim",
+    [leaving("2027-01-15"), plan("2027-01-09", 1)],
+    "the due of 2027-01-09 is earlier than the claim",
   )
 }
 
 test "a case is refused just if a due that's left would fall after the year 9999" {
   late = plan("9999-12-31", 700)
-  expect case_with([leaving("2027-01-15"), plan("2027-01-31", 1), late, received(1)])
+  expect five_slip_case([leaving("2027-01-15"), plan("2027-01-31", 1), late, received(1)])
     .work_out() fails CaseError.refused_event(
       3,
       "a due of the repayment plan would fall after the year 9999",
@@ -237,33 +214,27 @@ test "a case is refused just if a due that's left would fall after the year 9999
 
 test "a case is accepted if planned deductions bring its dues within the calendar" {
   late = plan("9999-12-31", 512)
-  expect dues_after([leaving("2027-01-31"), late]) == ["9999-12-31 512.00"]
+  expect dues_after([leaving("2027-01-28"), late]) == ["9999-12-31 512.00"]
   expect dues_after([leaving("2027-01-15"), late]) fails CaseError.refused_event(2, _)
 }
 
 test "a negative amount or an unknown name in a new event is refused as it's read" {
   event = each(
-    agreement("2027-01-08", -150),
-    `{"type": "agreement", "from": "2027-01-08", "installment": 150, "to": "2027-03-31"}`,
-    agreement("2027-01-08", 150, sweep: -0.01),
+    agreement("2027-01-10", -150),
+    `{"type": "agreement", "from": "2027-01-10", "installment": 150, "to": "2027-03-31"}`,
+    agreement("2027-01-10", 150, sweep: -0.01),
     dispute(-400),
     ruling(waived: -1),
     `{"type": "ruling", "waved": 1}`,
     plan("2027-01-31", -1),
   )
-  expect case_with([event]) fails json.Error { path, .. } and path.starts_with("events[0]")
+  expect five_slip_case([event]) fails json.Error { path, .. } and path.starts_with("events[0]")
 }
 
-const on_the_28th = `{"on": "2027-01-28", "net": 2480, "times": 12}`
-
-fn sweeping(sweep: Amount) -> Text { agreement("2027-01-08", 150, sweep: sweep) }
-
-fn amounts_planned(events: [Str], future_pay: Str = on_the_28th) -> List<Money> {
-  case_with(events, future_pay).work_out().schedule.installments.map(each => each.recovery)
-}
+fn sweeping(sweep: Amount) -> Text { agreement("2027-01-10", 150, sweep: sweep) }
 
 test "a rest of the sweep or less is taken with the installment before it, in one row" {
-  schedule = case_with([sweeping(each(10, money.max_money))], on_the_28th).work_out().schedule
+  schedule = five_slip_case([sweeping(each(10, money.max_money))]).work_out().schedule
   expect schedule.remainder == 0 and schedule.next_step == :nothing
   expect summary(schedule.installments) == [
     "2027-01-28 takes 150.00, leaves 2330.00",
@@ -275,7 +246,7 @@ test "a rest of the sweep or less is taken with the installment before it, in on
 }
 
 test "a rest above the sweep has a day of its own" {
-  expect amounts_planned([each(sweeping(9.99), sweeping(0), agreement("2027-01-08", 150))])
+  expect amounts_planned([each(sweeping(9.99), sweeping(0), agreement("2027-01-10", 150))])
     == [150, 150, 150, 150, 150, 10]
 }
 
@@ -290,11 +261,13 @@ test "a day whose limits can't cover all of the rest gives its installment, and 
   expect amounts_planned([sweeping(100), received(511.99)]) == [150, 98.01]
 }
 
-fn lean_then_usual(net: Amount) -> Text { pay_day("2027-01-15", net) + ", " + on_the_28th }
+fn lean_then_usual(net: Amount) -> Text { pay_day("2027-01-15", net) + ", " + monthly_pay }
 
 test "a sweep displaces a lower deduction, and never a higher one" {
-  var case =
-    case_with([sweeping(25), received(600)], pay_day("2027-01-28", deductions: `{"loan": 525}`))
+  var case = five_slip_case(
+    [sweeping(25), received(600)],
+    pay_day("2027-01-28", deductions: `{"loan": 525}`),
+  )
   case.permitted_deductions.priorities["loan"] = 3
   expect case.work_out().schedule.installments[0].displaced.map(part => part.amount) == [5]
   expect summary(case.work_out().schedule.installments)
@@ -321,7 +294,7 @@ test "a later agreement doesn't inherit a sweep" {
 
 test "what's disputed is no part of the rest, and what's released can be swept in its turn" {
   var events: List<Text> = [sweeping(25), dispute(440)]
-  schedule = case_with(events, on_the_28th).work_out().schedule
+  schedule = five_slip_case(events).work_out().schedule
   expect schedule.installments.map(each => each.recovery) == [150, 170]
   expect schedule.remainder == 0 and schedule.disputed == 440
   expect schedule.next_step == :await_ruling
@@ -334,7 +307,7 @@ test "what's disputed is no part of the rest, and what's released can be swept i
 
 test "a leaver's last usual pay sweeps what would be written off, collected or left to the final pay" {
   notice = each(leaving("2027-02-28"), leaving("2027-02-28", pay_day("2027-03-15")))
-  var case = case_with([sweeping(25), received(450), notice], on_the_28th)
+  var case = five_slip_case([sweeping(25), received(450), notice])
   case.permitted_deductions.write_off_up_to = 20
   if each(false, true) {
     case.events.push(:repayment_plan(Plan { first_due: case.claimed_on, installment: 5 }))
@@ -347,7 +320,7 @@ test "a leaver's last usual pay sweeps what would be written off, collected or l
 
 test "a recorded deduction may sweep, and needn't" {
   before: List<Text> = [sweeping(25), received(450), paid("2027-01-28", 150)]
-  outcome = case_with(before + [paid("2027-02-28", 160)], on_the_28th).work_out()
+  outcome = five_slip_case(before + [paid("2027-02-28", 160)]).work_out()
   expect summary(outcome.recovery.history)
     == ["2027-01-28 takes 150.00, leaves 2330.00", "2027-02-28 takes 160.00, leaves 2320.00"]
   expect outcome.recovery.ledger.employee
@@ -404,7 +377,8 @@ test "pay from before a ruling can't be recorded after it, or named as the final
     before + [events_with_pay("2027-06-14")[at]],
     "the pay of 2027-06-14 is earlier than the ruling of 2027-06-15",
   )
-  expect case_with(before + [events_with_pay("2027-06-15")[at]]).work_out().schedule.disputed == 0
+  expect five_slip_case(before + [events_with_pay("2027-06-15")[at]]).work_out().schedule.disputed
+    == 0
 }
 
 test "dues keep their dates after a late ruling, until there's a new plan" {
