@@ -1,3 +1,6 @@
+// Agreed installments and pauses. Sweeps are in sweeps.tests.
+import ./sample_cases { expect_refused, five_slip_case, month_end_pay, summary }
+import ./sample_events { agreement, leaving, paid, pay_day }
 import ./samples { day }
 
 test "an earlier agreement resumes after a pause" {
@@ -35,4 +38,60 @@ test "each day has the installment and the sweep of the last agreement that cove
 
   expect days.map(on => agreed.terms_on(on)) == expected
   expect days.map(on => agreed.on(on)) == expected.map(terms => terms?.installment)
+}
+
+test "an installment stays the same as pay varies, and what the limits cut isn't caught up" {
+  schedule = five_slip_case(
+    [agreement("2027-01-10", 150)],
+    `{"on": "2027-01-31", "net": 2480}, {"on": "2027-02-28", "net": 3100}, `
+      + `{"on": "2027-03-31", "net": 1900}, `
+      + `{"on": "2027-04-30", "net": 2480, "interval": "month_end", "times": 6}`,
+  ).work_out().schedule
+  expect summary(schedule.installments) == [
+    "2027-01-31 takes 150.00, leaves 2330.00",
+    "2027-02-28 takes 150.00, leaves 2950.00",
+    "2027-03-31 takes 100.00, leaves 1800.00",
+    "2027-04-30 takes 150.00, leaves 2330.00",
+    "2027-05-31 takes 150.00, leaves 2330.00",
+    "2027-06-30 takes 60.00, leaves 2420.00",
+  ]
+  expect schedule.remainder == 0 and schedule.next_step == :nothing
+}
+
+test "an agreement resumes after a pause, and doesn't limit the final pay" {
+  outcome = five_slip_case(
+    [
+      agreement("2027-01-10", 150),
+      paid("2027-01-31", 150),
+      agreement("2027-02-28", 0, until: "2027-03-31"),
+      leaving("2027-05-15", pay_day("2027-05-31", 2100)),
+    ],
+    month_end_pay,
+  ).work_out()
+  expect summary(outcome.recovery.history) == ["2027-01-31 takes 150.00, leaves 2330.00"]
+  expect summary(outcome.schedule.installments) == [
+    "2027-02-28 takes 0.00, leaves 2480.00",
+    "2027-03-31 takes 0.00, leaves 2480.00",
+    "2027-04-30 takes 150.00, leaves 2330.00",
+    "2027-05-31 takes 300.00, leaves 1800.00",
+  ]
+  expect outcome.schedule.remainder == 160 and outcome.schedule.next_step == :invoice
+}
+
+test "a recorded deduction above the installment is refused" {
+  expect_refused(
+    [agreement("2027-01-31", 150), paid("2027-01-31", 150.01)],
+    "at most 150.00 can be recovered from the pay of 2027-01-31, and not 150.01",
+  )
+}
+
+test "an agreement that ends before it starts, or reaches back to recorded pay, is refused" {
+  expect_refused(
+    [agreement("2027-02-01", 1, until: "2027-01-31")],
+    "the agreement from 2027-02-01 can't end on 2027-01-31",
+  )
+  expect_refused(
+    [paid("2027-01-31", 150), agreement("2027-01-31", 150)],
+    "the agreement from 2027-01-31 has to start after the recorded pay of 2027-01-31",
+  )
 }

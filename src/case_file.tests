@@ -1,6 +1,7 @@
+// How a case is read, and how its events and its forecast reach the library.
 import ./ledger { Balance }
-import ./sample_cases { five_slip_case, overpaid_months, summary }
-import ./sample_events { leaving, paid, pay_day }
+import ./sample_cases { five_slip_case, summary }
+import ./sample_events { agreement, dispute, leaving, paid, pay_day, plan, ruling }
 import ./samples { allowance_json, day }
 
 fn sample_case() -> Case { Case.parse(allowance_json) }
@@ -111,102 +112,17 @@ test "values that make no sense are refused as they're read" {
   expect edited(from, to) fails json.Error { .. }
 }
 
-// The employee owes 1,520.00, and there's no final percentage until a change gives one.
-fn with_twice_the_debt(take case: Case) -> Case {
-  case.slips = overpaid_months(10)
-  case.permitted_deductions.final_percent = none
-  case
-}
-
-test "a rise in the protected amount spares later pay, and lets an earlier deduction stand" {
-  case = five_slip_case(
-    [paid("2027-01-31", 205, net: 2050)],
-    `{"on": "2027-01-31", "times": 4, "net": 2050}`,
-    changes: `{"from": "2027-02-28", "protected": 1900}, {"from": "2027-04-01", "percent": 5}`,
+test "a negative amount or an unknown name in a new event is refused as it's read" {
+  event = each(
+    agreement("2027-01-10", -150),
+    `{"type": "agreement", "from": "2027-01-10", "installment": 150, "to": "2027-03-31"}`,
+    agreement("2027-01-10", 150, sweep: -0.01),
+    dispute(-400),
+    ruling(waived: -1),
+    `{"type": "ruling", "waved": 1}`,
+    plan("2027-01-31", -1),
   )
-  outcome = with_twice_the_debt(case).work_out()
-  expect summary(outcome.recovery.history) == ["2027-01-31 takes 205.00, leaves 1845.00"]
-  expect summary(outcome.schedule.installments) == [
-    "2027-02-28 takes 150.00, leaves 1900.00",
-    "2027-03-31 takes 150.00, leaves 1900.00",
-    "2027-04-30 takes 102.50, leaves 1947.50",
-  ]
-  expect outcome.schedule.remainder == 912.50
-}
-
-test "a recorded deduction that breaks its own day's limits is refused" {
-  change =
-    each(`{"from": "2027-01-31", "protected": 1900}`, `{"from": "2020-01-01", "protected": 1900}`)
-  case = five_slip_case([paid("2027-01-31", 205, net: 2050)], changes: change)
-  expect case.work_out() fails CaseError.refused_event(
-    1,
-    "at most 150.00 can be recovered from the pay of 2027-01-31, and not 205.00",
-  )
-}
-
-test "changes whose dates don't rise, or whose figures are out of range, are refused" {
-  second = each(
-    `{"from": "2027-04-01", "percent": 5}`,
-    `{"from": "2027-03-31"}`,
-    `{"percent": 5}`,
-    `{"from": "2027-05-01", "protected": -1}`,
-    `{"from": "2027-05-01", "percent": 101}`,
-    `{"from": "2027-05-01", "final_percent": 101}`,
-    `{"from": "2027-05-01", "recovery_priority": 1}`,
-  )
-  both = `{"from": "2027-04-01", "protected": 1900}, ` + second
-  expect five_slip_case([], changes: both) fails json.Error { path, .. }
-    and path.starts_with("permitted_deductions.changes")
-}
-
-test "month-end pay from February isn't planned again beside the final pay" {
-  case = five_slip_case(
-    [leaving("2027-03-31", pay_day("2027-03-31"))],
-    `{"on": "2027-02-28", "times": 12, "interval": "month_end", "net": 2480}`,
-  )
-  expect case.work_out().schedule.installments.map(each => "{each.on}")
-    == ["2027-02-28", "2027-03-31"]
-}
-
-test "a leaver's month-end pay meets several changes of limits" {
-  case = five_slip_case(
-    [leaving("2027-04-30", pay_day("2027-04-30", deductions: `{"savings": 150}`))],
-    `{"on": "2027-02-28", "times": 12, "interval": "month_end", "net": 2480, `
-      + `"deductions": {"savings": 150}}`,
-    changes: `{"from": "2027-03-01", "percent": 20}, {"from": "2027-04-01", "protected": 1900}, `
-      + `{"from": "2027-05-01", "final_percent": 50}`,
-  )
-  schedule = with_twice_the_debt(case).work_out().schedule
-  expect summary(schedule.installments) == [
-    "2027-02-28 takes 248.00, leaves 2082.00",
-    "2027-03-31 takes 496.00, leaves 1834.00",
-    "2027-04-30 takes 496.00, leaves 1900.00",
-  ]
-  expect schedule.remainder == 280 and schedule.next_step == :invoice
-}
-
-type LateDay = Int where 27 <= it <= 31
-type FewMonths = Int where 1 <= it <= 15
-
-test "month-end pay is planned once a month up to the final pay, wherever it starts" (
-  months_ahead: u8,
-  day_of_month: LateDay,
-  months_worked: FewMonths,
-) {
-  month = day("2027-01-01").plus_months(months_ahead) else panic("it's in range")
-  first = month.with_day(day_of_month)
-  days = first.through(first.plus_days(500) else panic("it's in range"))
-  month_ends = days.filter(on => on.plus_days(1)?.day == 1)
-  run = `{"on": "DAY", "times": 15, "interval": "month_end", "net": 1801}`.replace("DAY", "{first}")
-  if first != month_ends[0] {
-    expect five_slip_case([], run) fails json.Error { reason, .. } and reason.contains("month_end")
-    return
-  }
-
-  last_day = "{month_ends[months_worked - 1]}"
-  notice = leaving(last_day, pay_day(last_day, 1801))
-  planned = five_slip_case([notice], run).work_out().schedule.installments
-  expect planned.map(each => each.on) == month_ends[..months_worked]
+  expect five_slip_case([event]) fails json.Error { path, .. } and path.starts_with("events[0]")
 }
 
 test "a tax year, used or not, is refused just if it closes before its last day" (days_after: i16) {
