@@ -1,6 +1,8 @@
 // Agreed installments and pauses. Sweeps are in sweeps.tests.
+import ./recovery { Leaving, PayError }
 import ./sample_cases { expect_refused, five_slip_case, month_end_pay, summary }
 import ./sample_events { agreement, leaving, paid, pay_day }
+import ./sample_recoveries { four_months, leaver, pay, planned_in, sample_recovery }
 import ./samples { day }
 
 test "an earlier agreement resumes after a pause" {
@@ -38,6 +40,24 @@ test "each day has the installment and the sweep of the last agreement that cove
 
   expect days.map(on => agreed.terms_on(on)) == expected
   expect days.map(on => agreed.on(on)) == expected.map(terms => terms?.installment)
+}
+
+test "an agreement lets no more be taken than the limits allow" {
+  var recovery = sample_recovery()
+  recovery.agree(Agreement { from: day("2020-01-01"), installment: 400 })
+  expect recovery.schedule(four_months()) == sample_recovery().schedule(four_months())
+  expect recovery.record_pay(pay("2027-01-31"), 201) fails PayError.too_much(_, 201, 200)
+}
+
+test "a pause holds for all of a leaver's pay but the final one" {
+  pause = Agreement { from: day("2027-01-08"), installment: 0 }
+  var recovery = leaver("2027-02-28", none)
+  recovery.agree(pause)
+  expect planned_in(recovery.schedule(four_months())) == ["2027-01-31 0.00", "2027-02-28 0.00"]
+
+  recovery.leave(Leaving { last_day: day("2027-01-15"), final_pay: pay("2027-02-28") })
+  expect recovery.record_pay(pay("2027-01-31"), 0.01) fails PayError.too_much(_, 0.01, 0)
+  recovery.record_pay(pay("2027-02-28"), 456)
 }
 
 test "an installment stays the same as pay varies, and what the limits cut isn't caught up" {

@@ -4,12 +4,12 @@ import ./sample_cases { five_slip_case, summary }
 import ./sample_events { agreement, dispute, leaving, paid, pay_day, plan, ruling }
 import ./samples { allowance_json, day }
 
-fn sample_case() -> Case { Case.parse(allowance_json) }
+fn allowance_case() -> Case { Case.parse(allowance_json) }
 
 fn edited(from: Str, to: Str) -> Outcome { Case.parse(allowance_json.replace(from, to)).work_out() }
 
 test "fourteen months of an ended allowance" {
-  outcome = sample_case().work_out()
+  outcome = allowance_case().work_out()
   expect outcome.assessment.overpaid == 2800
 
   // Of 14 slips, 1 is too old, 12 are in the open year, and 6 can be refunded by the fund.
@@ -23,7 +23,7 @@ test "fourteen months of an ended allowance" {
 }
 
 test "a write-off is an event" {
-  var case = sample_case()
+  var case = allowance_case()
   case.events.push(:written_off(Settled { party: :employee, amount: 456 }))
   outcome = case.work_out()
   expect outcome.recovery.ledger.employee.written_off == 152 + 456
@@ -31,7 +31,7 @@ test "a write-off is an event" {
 }
 
 test "a write-off is booked to the party that it names" {
-  var case = sample_case()
+  var case = allowance_case()
   before = case.work_out()
   case.events.push(:written_off(Settled { party: :pension_fund, amount: 55 }))
   outcome = case.work_out()
@@ -42,7 +42,7 @@ test "a write-off is booked to the party that it names" {
 }
 
 test "the recovery loses a tie with a deduction in the table" {
-  var case = sample_case()
+  var case = allowance_case()
   case.permitted_deductions.priorities["savings"] = case.permitted_deductions.recovery_priority
   expect case.work_out() fails CaseError.refused_event(
     1,
@@ -56,7 +56,7 @@ test "the recovery loses a tie with a deduction in the table" {
 
 fn pay_days(interval: Interval, first: Str = "2027-01-31") -> List<Text> {
   run = PayRun { on: day(first), net: 1, interval, times: 3 }
-  forecast([run], sample_case().permitted_deductions).map(pay => "{pay.on}")
+  forecast([run], allowance_case().permitted_deductions).map(pay => "{pay.on}")
 }
 
 test "future pay repeats at its interval" {
@@ -69,21 +69,21 @@ test "future pay repeats at its interval" {
 }
 
 test "future pay may have a gap, such as a year of unpaid leave" {
-  var case = Case { ..sample_case(), events: [] }
+  var case = Case { ..allowance_case(), events: [] }
   case.future_pay = ["2027-01-31", "2028-02-29"].map(on => PayRun { on: day(on), net: 2480 })
   expect case.work_out().schedule.installments.map(each => "{each.on} {each.recovery}")
     == ["2027-01-31 248.00", "2028-02-29 248.00"]
 }
 
 test "future pay that overlaps, or never ends, is refused" {
-  var case = sample_case()
+  var case = allowance_case()
   case.future_pay.push(PayRun { on: day("2027-12-31"), net: 1 })
   expect case.work_out() fails PayError.out_of_order(_)
   expect edited(`"times": 12`, `"times": 9223372036854775807`) fails CaseError.past_the_calendar(_)
 }
 
 test "a deduction with no priority is refused" {
-  var case = sample_case()
+  var case = allowance_case()
   case.future_pay[0].deductions["fine"] = 5
   expect case.work_out() fails CaseError.unranked("fine")
 }

@@ -1,8 +1,38 @@
 // Limits that change from a date on.
 import json
 import ./case_file { Case, CaseError }
+import ./recovery { Leaving }
 import ./sample_cases { five_slip_case, overpaid_months, summary }
 import ./sample_events { leaving, paid, pay_day }
+import ./sample_recoveries { four_months, pay, planned_in, sample_recovery }
+import ./samples { day }
+
+test "what a change leaves out carries on" {
+  recovery = sample_recovery(changes: [
+    Change { from: day("2027-02-01"), percent: 5 },
+    Change { from: day("2027-03-01") },
+    Change { from: day("2027-04-30"), protected: 0 },
+  ])
+  expect recovery.schedule(four_months()).installments.map(each => each.recovery)
+    == [200, 100, 100, 56]
+  expect planned_in(recovery.schedule([pay("2027-04-29", 900), pay("2027-04-30", 900)]))
+    == ["2027-04-29 0.00", "2027-04-30 45.00"]
+}
+
+fn from_final_pay(final_percent: Percent?, change: Change) -> Money {
+  var recovery = sample_recovery(final_percent, [change])
+  recovery.leave(Leaving { last_day: day("2027-02-15"), final_pay: pay("2027-02-28") })
+  recovery.schedule([]).installments[0].recovery
+}
+
+test "a final pay has the final percentage of its day, or else that day's usual one" {
+  from = day("2027-02-28")
+  expect from_final_pay(none, Change { from, percent: 5 }) == 100
+  expect from_final_pay(15, Change { from, percent: 5 }) == 300
+  expect from_final_pay(15, Change { from, final_percent: 0 }) == 0
+  expect from_final_pay(15, Change { from, protected: 1950 }) == 50
+  expect from_final_pay(none, Change { from: day("2027-03-01"), final_percent: 20 }) == 200
+}
 
 // The employee owes 1,520.00, and there's no final percentage until a change gives one.
 fn with_twice_the_debt(take case: Case) -> Case {

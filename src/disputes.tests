@@ -1,9 +1,11 @@
 // What a dispute holds back, what a ruling decides, and what its date puts in the past.
 import ./ledger { Balance }
 import ./money
-import ./recovery { Schedule }
+import ./recovery { PayError, Ruling, Schedule }
 import ./sample_cases { expect_refused, five_slip_case, month_end_pay, summary }
 import ./sample_events { dispute, leaving, paid, pay_day, received, ruling, written_off }
+import ./sample_recoveries { four_months, pay, planned_in, sample_recovery }
+import ./samples { day }
 import ./statement
 
 test "no receipt, write-off, deduction or second dispute can take what's disputed" {
@@ -82,6 +84,16 @@ test "a ruling on more than is disputed is refused" {
     [dispute(400), event],
     "a ruling on {total} is more than the 400.00 that's disputed",
   )
+}
+
+test "a dated ruling puts earlier pay in the past, even if it decides nothing" {
+  var recovery = sample_recovery()
+  recovery.record_ruling(Ruling { on: day("2026-01-01") })
+  expect recovery.schedule(four_months()) == sample_recovery().schedule(four_months())
+
+  recovery.record_ruling(Ruling { on: day("2027-03-01") })
+  expect planned_in(recovery.schedule(four_months())) == ["2027-03-31 200.00", "2027-04-30 200.00"]
+  expect recovery.record_pay(pay("2027-02-28"), 1) fails PayError.before_ruling(_, _)
 }
 
 test "what's released after a leaver's final pay is invoiced" {

@@ -1,9 +1,76 @@
 // Where a leaver's pay ends, and what becomes of the remainder.
 import json
+import time { Date }
+import ./deductions { Pay }
+import ./recovery { Leaving, PayError, Ruling, Schedule }
 import ./sample_cases { five_slip_case, summary }
 import ./sample_events { leaving, pay_day }
+import ./sample_recoveries { four_months, leaver, pay, planned_in, sample_recovery }
 import ./samples { day }
 import ./statement
+
+test "a leaver's final pay replaces the rest of the forecast, and has its own percentage" {
+  final_pay = pay("2027-02-28")
+  last_day = each("2027-02-15", "2027-02-28", "2027-03-31")
+  expect planned_in(leaver(last_day, final_pay).schedule(four_months()))
+    == ["2027-01-31 200.00", "2027-02-28 256.00"]
+  expect planned_in(leaver(last_day, final_pay, none).schedule(four_months()))
+    == ["2027-01-31 200.00", "2027-02-28 200.00"]
+}
+
+test "final pay is still protected, and the rest is invoiced unless it's small" {
+  schedule = leaver("2027-02-15", pay("2027-03-05", 1730.99)).schedule(four_months())
+  expect planned_in(schedule) == ["2027-01-31 200.00", "2027-03-05 230.99"]
+  expect schedule.remainder == 25.01 and schedule.next_step == :invoice
+  expect leaver("2027-02-15", pay("2027-03-05", 1731)).schedule(four_months()).next_step
+    == :write_off
+}
+
+test "with no final pay, the schedule ends on the last day" {
+  expect planned_in(leaver("2027-01-31", none).schedule(four_months())) == ["2027-01-31 200.00"]
+  expect leaver("2026-12-31", none).schedule(four_months())
+    == Schedule { installments: [], remainder: 456, next_step: :invoice }
+}
+
+test "final pay is recovered from once, and nothing after it" {
+  var recovery = leaver("2027-02-15", pay("2027-02-28"))
+  expect recovery.record_pay(pay("2027-01-31"), 201) fails PayError.too_much(_, 201, 200)
+  recovery.record_pay(pay("2027-02-28"), 400)
+  expect recovery.schedule(four_months())
+    == Schedule { installments: [], remainder: 56, next_step: :invoice }
+  expect recovery.record_pay(pay("2027-03-01"), 1) fails PayError.after_leaving(_)
+  expect recovery.leave(Leaving {
+    last_day: day("2027-02-15"),
+    final_pay: pay("2027-02-28"),
+  }) fails PayError.out_of_order(_)
+}
+
+test "putting off the last day brings the forecast back" {
+  var recovery = leaver("2027-01-15", none)
+  recovery.leave(Leaving { last_day: day("2027-06-30"), final_pay: none })
+  expect recovery.schedule(four_months()) == sample_recovery().schedule(four_months())
+}
+
+test "a leaver with no final pay is recovered from up to the last day, and no later" {
+  var recovery = leaver("2027-01-31", none)
+  expect recovery.record_pay(pay("2027-02-01"), each(0, 1)) fails PayError.after_leaving(_)
+  expect recovery == leaver("2027-01-31", none)
+  recovery.record_pay(pay("2027-01-31"), 200)
+  expect recovery.owed() == 256
+}
+
+test "a final pay that comes before the last day is still the last" {
+  var recovery = leaver("2027-03-31", pay("2027-02-15"))
+  expect recovery.record_pay(pay("2027-02-16"), 1) fails PayError.after_leaving(_)
+}
+
+test "pay between the last day and the final pay isn't planned, but can be recorded" {
+  var recovery = leaver("2027-01-15", pay("2027-02-15"))
+  expect planned_in(recovery.schedule(four_months())) == ["2027-02-15 456.00"]
+  expect recovery.record_pay(pay("2027-01-31"), 201) fails PayError.too_much(_, 201, 200)
+  recovery.record_pay(pay("2027-01-31"), 200)
+  expect planned_in(recovery.schedule(four_months())) == ["2027-02-15 256.00"]
+}
 
 test "month-end pay from February isn't planned again beside the final pay" {
   case = five_slip_case(
@@ -61,4 +128,41 @@ test "unpaid time up to the last day can be forecast with a net of 0" {
   schedule = five_slip_case([leaving("2027-12-31")], pay_day("2027-01-28") + ", " + unpaid)
     .work_out().schedule
   expect schedule.remainder == 512 and schedule.next_step == :invoice
+}
+
+fn after_claim(days: Int) -> Date {
+  day("2027-01-08").plus_days(days) else panic("it's in range")
+}
+
+test "a leaver's remainder waits just if their pay ends over 31 days after all that's known" (
+  recorded: u8?,
+  ruled: i8?,
+  forecast_day: i8?,
+  final_pay_after: i8?,
+) {
+  var recovery = sample_recovery(), days = List<Pay>(), latest = 0
+  if recorded is some(on) {
+    recovery.record_pay(Pay { on: after_claim(on), net: 0 }, 0)
+    latest = max(latest, on)
+  }
+
+  if ruled is some(on) {
+    recovery.record_ruling(Ruling { on: after_claim(on) })
+    latest = max(latest, on)
+  }
+
+  if forecast_day is some(on) {
+    days.push(Pay { on: after_claim(on), net: 0 })
+    latest = max(latest, on)
+  }
+
+  // The pay ends on the sooner of the last day and the final pay, and either may be the sooner.
+  gap = each(1, 31, 32, 400)
+  end = latest + gap
+  recovery.leave(Leaving {
+    last_day: after_claim(end + max(-Int(final_pay_after else 0), 0)),
+    final_pay: final_pay_after.map(later => Pay { on: after_claim(end + max(later, 0)), net: 0 }),
+  })
+
+  expect recovery.schedule(days).next_step == if gap > 31 { :await_more_pay } else { :invoice }
 }
