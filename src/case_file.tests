@@ -2,7 +2,8 @@
 import ./ledger { Balance }
 import ./sample_cases { five_slip_case, summary }
 import ./sample_events { agreement, dispute, leaving, paid, pay_day, plan, ruling }
-import ./samples { allowance_json, day }
+import ./samples { allowance_json, day, salary }
+import ./slips { Line, Split }
 
 fn allowance_case() -> Case { Case.parse(allowance_json) }
 
@@ -20,6 +21,28 @@ test "fourteen months of an ended allowance" {
     == Balance { recovered: 100 + 248 + 437, written_off: 200 + 38 + 70, outstanding: 1652 + 55 }
   expect outcome.schedule.installments.map(each => each.recovery) == [248, 248, 700]
   expect outcome.schedule.remainder == 456 and outcome.schedule.next_step == :invoice
+}
+
+test "lines of each treatment, on a slip that's a cent off the bands" {
+  car = Line { name: "car", paid: 200, correct: 0, treatment: :not_pensionable }
+  meals = Line { name: "meals", paid: 0, correct: 50, treatment: :tax_free }
+  slip = Slip {
+    paid_on: day("2026-12-28"),
+    lines: [salary(), car, meals],
+    tax: 410.01,
+    pension: 150,
+  }
+
+  var case = Case { ..five_slip_case([]), slips: [slip] }
+  case.tables.tolerance = 0.01
+  outcome = case.work_out()
+  mistake = outcome.assessment.findings[0].mistake
+  expect mistake.over == Split { net: 159.99, tax: 40.01, pension: 0 }
+  expect mistake.under == Split { net: 50, tax: 0, pension: 0 }
+  expect outcome.recovery.ledger.overall()
+    == Balance { recovered: 50, written_off: 0, outstanding: 150 }
+  expect summary(outcome.schedule.installments) == ["2027-01-28 takes 109.99, leaves 2370.01"]
+  expect outcome.schedule.next_step == :nothing
 }
 
 test "a write-off is an event" {
@@ -52,6 +75,21 @@ test "the recovery loses a tie with a deduction in the table" {
   case.events = []
   first = case.work_out().schedule.installments[0]
   expect first.recovery == 230 and first.displaced == [] and first.take_home == 1800
+}
+
+test "lower deductions that tie give way in the reverse of the case's order" {
+  var case = five_slip_case(
+    [],
+    `{"on": "2027-01-15", "net": 2480, "times": 2, "interval": "four_weeks", `
+      + `"deductions": {"loan": 400, "savings": 100, "gym": 30}}`,
+  )
+  case.permitted_deductions.priorities = Map.of_pairs([("loan", 2), ("savings", 3), ("gym", 3)])
+  schedule = case.work_out().schedule
+  expect summary(schedule.installments)
+    == ["2027-01-15 takes 248.00, leaves 1800.00", "2027-02-12 takes 248.00, leaves 1800.00"]
+  expect schedule.installments[each(0, 1)].displaced.map(part => "{part.amount} of {part.kind}")
+    == ["30.00 of gym", "68.00 of savings"]
+  expect schedule.remainder == 264 and schedule.next_step == :await_more_pay
 }
 
 fn pay_days(interval: Interval, first: Str = "2027-01-31") -> List<Text> {

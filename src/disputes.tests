@@ -122,6 +122,13 @@ test "pay on a ruling's own day is still to come, and an earlier date or none br
   expect outcome.schedule.remainder == 0 and outcome.schedule.next_step == :nothing
 }
 
+test "a pay day that gave nothing has to be recorded before a later ruling" {
+  expect_refused(
+    [dispute(760), ruling(released: 760, on: "2027-03-01"), paid("2027-02-28", 0)],
+    "the pay of 2027-02-28 is earlier than the ruling of 2027-03-01",
+  )
+}
+
 fn events_with_pay(on: Str) -> List<Text> { [paid(on, 1), paid(on, 0), leaving(on, pay_day(on))] }
 
 test "pay from before a ruling can't be recorded after it, or named as the final pay" {

@@ -4,7 +4,7 @@ import time { Date }
 import ./deductions { Pay }
 import ./recovery { Leaving, PayError, Ruling, Schedule }
 import ./sample_cases { five_slip_case, summary }
-import ./sample_events { leaving, pay_day }
+import ./sample_events { agreement, leaving, paid, pay_day }
 import ./sample_recoveries { four_months, leaver, pay, planned_in, sample_recovery }
 import ./samples { day }
 import ./statement
@@ -70,6 +70,33 @@ test "pay between the last day and the final pay isn't planned, but can be recor
   expect recovery.record_pay(pay("2027-01-31"), 201) fails PayError.too_much(_, 201, 200)
   recovery.record_pay(pay("2027-01-31"), 200)
   expect planned_in(recovery.schedule(four_months())) == ["2027-02-15 256.00"]
+}
+
+test "a forecast is cut at both the claim and the last day, and a small remainder is written off" {
+  var case = five_slip_case(
+    [leaving("2027-02-12")],
+    `{"on": "2027-01-08", "net": 2480, "times": 3, "interval": "week"}, `
+      + `{"on": "2027-02-05", "net": 2480, "times": 3, "interval": "two_weeks"}`,
+  )
+  case.permitted_deductions.write_off_up_to = 16
+  schedule = case.work_out().schedule
+  expect summary(schedule.installments) == [
+    "2027-01-15 takes 248.00, leaves 2232.00",
+    "2027-01-22 takes 248.00, leaves 2232.00",
+    "2027-02-05 takes 248.00, leaves 2232.00",
+  ]
+  expect schedule.remainder == 16 and schedule.next_step == :write_off
+}
+
+test "pay that's recorded after the last day keeps to an agreement, and the final pay needn't" {
+  outcome = five_slip_case([
+    agreement("2027-01-10", 100),
+    leaving("2027-01-15", pay_day("2027-02-15", 2400)),
+    paid("2027-01-28", 100),
+  ]).work_out()
+  expect summary(outcome.recovery.history) == ["2027-01-28 takes 100.00, leaves 2380.00"]
+  expect summary(outcome.schedule.installments) == ["2027-02-15 takes 600.00, leaves 1800.00"]
+  expect outcome.schedule.remainder == 60 and outcome.schedule.next_step == :invoice
 }
 
 test "month-end pay from February isn't planned again beside the final pay" {

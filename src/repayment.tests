@@ -103,11 +103,12 @@ test "a plan is refused for someone who stays, with no installment, or before th
 
 test "a case is refused just if a due that's left would fall after the year 9999" {
   late = plan("9999-12-31", 700)
-  expect five_slip_case([leaving("2027-01-15"), plan("2027-01-31", 1), late, received(1)])
-    .work_out() fails CaseError.refused_event(
-      3,
-      "a due of the repayment plan would fall after the year 9999",
-    )
+  replaced = plan("2027-01-31", each(1, 100))
+  case = five_slip_case([leaving("2027-01-15"), replaced, late, received(1)])
+  expect case.work_out() fails CaseError.refused_event(
+    3,
+    "a due of the repayment plan would fall after the year 9999",
+  )
   expect dues_after([leaving("2027-01-15"), late, dispute(400)]) == ["9999-12-31 360.00"]
   expect dues_after([leaving("2027-01-15"), late, received(760)]) == []
   expect dues_after([leaving("2027-01-15"), late, plan("2027-01-31", 760)]) == ["2027-01-31 760.00"]

@@ -2,13 +2,65 @@ import time { Date }
 import ./case_file { Case, Settled }
 import ./money { Money }
 import ./sample_cases { five_slip_case }
-import ./sample_events { dispute, ruling }
+import ./sample_events { dispute, leaving, paid, pay_day, plan, received, ruling }
 import ./samples { allowance_json, day, overpaid_slip, salary, underpaid_slip }
 import ./slips { Line, Slip }
 
 // The example before any event, with these slips in place of its own.
 fn example_with_slips(take given: List<Slip>) -> Case {
   Case { ..Case.parse(allowance_json), slips: given, events: [] }
+}
+
+test "a statement with every section" {
+  case = five_slip_case(
+    [
+      paid("2027-01-28", 248, deductions: `{"savings": 450}`),
+      dispute(100),
+      ruling(waived: 40, on: "2027-02-10"),
+      leaving("2027-02-28", pay_day("2027-02-28", 1900, `{}`)),
+      plan("2027-03-31", 150),
+      received(190, "tax_office"),
+    ],
+    `{"on": "2027-01-28", "net": 2480, "times": 12, "deductions": {"savings": 450}}`,
+  )
+  expect write(case.work_out()) == """
+    Claim of 2027-01-10: 1,000.00 overpaid, 0.00 underpaid (gross)
+
+    Slip                  Gross     Net    Tax  Pension
+    2026-08-28 overpaid  200.00  152.00  38.00    10.00
+    2026-09-28 overpaid  200.00  152.00  38.00    10.00
+    2026-10-28 overpaid  200.00  152.00  38.00    10.00
+    2026-11-28 overpaid  200.00  152.00  38.00    10.00
+    2026-12-28 overpaid  200.00  152.00  38.00    10.00
+
+    Assessment                    Total  Employee  Tax office  Pension fund
+    Overpaid                   1,000.00    760.00      190.00         50.00
+    - offset by underpayments      0.00      0.00        0.00          0.00
+    - too old to claim             0.00      0.00        0.00          0.00
+    - closed to reversal           0.00      0.00        0.00          0.00
+    = claimed                  1,000.00    760.00      190.00         50.00
+
+    So far                       Total  Employee  Tax office  Pension fund
+    Recovered, with the offset  438.00    248.00      190.00          0.00
+    Written off                  40.00     40.00        0.00          0.00
+    Outstanding                 522.00    472.00        0.00         50.00
+
+    Deducted on  Recovery  Take-home
+    2027-01-28     248.00   1,800.00  displaces 18.00 of savings
+
+    Planned for  Recovery  Take-home
+    2027-02-28     100.00   1,800.00
+
+    Due on      Amount
+    2027-03-31  150.00
+    2027-04-30  150.00
+    2027-05-31   12.00
+
+    312.00 is left after the leaver's last pay. Collect it as it falls due.
+    A further 60.00 is disputed, and is held back until a ruling.
+    The employee keeps 40.00 of the claim. Check that its tax and pension can still be reversed.
+
+    """
 }
 
 test "a case with no mistakes says so" {
