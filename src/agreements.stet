@@ -56,13 +56,6 @@ pub fn Agreements.add(edit self, agreement: Agreement) {
   @given.push(agreement)
 }
 
-// The installment alone.
-pub fn Agreements.on(self, day: Date) -> Money? {
-  claim result == agreed_for(@given, day)?.installment
-
-  @terms_on(day)?.installment
-}
-
 pub fn Agreements.terms_on(self, day: Date) -> Terms? {
   claim result == agreed_for(@given, day)
 

@@ -9,9 +9,11 @@ test "an earlier agreement resumes after a pause" {
   var agreed = Agreements.new()
   agreed.add(Agreement { from: day("2027-01-08"), installment: 150 })
   agreed.add(Agreement { from: day("2027-02-28"), installment: 0, until: day("2027-03-31") })
-  expect agreed.on(day("2027-01-07")) is none
-  expect agreed.on(day(each("2027-01-08", "2027-02-27", "2027-04-01", "9999-12-31"))) == 150
-  expect agreed.on(day(each("2027-02-28", "2027-03-31"))) == 0
+  expect agreed.terms_on(day("2027-01-07")) is none
+  expect agreed.terms_on(day(each("2027-01-08", "2027-02-27", "2027-04-01", "9999-12-31")))
+    == Terms { installment: 150, sweep: 0 }
+  expect agreed.terms_on(day(each("2027-02-28", "2027-03-31")))
+    == Terms { installment: 0, sweep: 0 }
 }
 
 test "agreements reach both ends of the calendar" {
@@ -21,8 +23,8 @@ test "agreements reach both ends of the calendar" {
   agreed.add(Agreement { from: first, installment: 1 })
   agreed.add(Agreement { from: last, installment: 2 })
   agreed.add(Agreement { from: first, installment: 3, until: first })
-  expect [first, day("0000-01-02"), day("9999-12-30"), last].map(on => agreed.on(on) else 0)
-    == [3, 1, 1, 2]
+  days = [first, day("0000-01-02"), day("9999-12-30"), last]
+  expect days.map(on => agreed.terms_on(on)?.installment else 0) == [3, 1, 1, 2]
 }
 
 type Offset = Int where 0 <= it <= 20
@@ -39,7 +41,6 @@ test "each day has the installment and the sweep of the last agreement that cove
   }
 
   expect days.map(on => agreed.terms_on(on)) == expected
-  expect days.map(on => agreed.on(on)) == expected.map(terms => terms?.installment)
 }
 
 test "an agreement lets no more be taken than the limits allow" {
