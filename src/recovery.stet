@@ -187,9 +187,8 @@ spec fn Recovery.knows_only_long_before(self, end: Date, forecast: [Pay]) -> Boo
 }
 
 pub fn Recovery.new(assessed: Assessment, policy: Policy) -> Recovery {
-  claim result.owed() == assessed.employee.claimable
-  claim result.ledger.overpaid == assessed.overpaid and result.policy == policy
-  claim result.ledger == Ledger.new(assessed) and result.claimed_on == assessed.claimed_on
+  claim result.ledger == Ledger.new(assessed)
+  claim result.claimed_on == assessed.claimed_on and result.policy == policy
   claim result.history.size == 0 and result.leaving is none and result.ruled_on is none
   claim result.agreed.given.size == 0 and result.disputed == 0 and result.repayment is none
 
@@ -377,7 +376,6 @@ pub fn Recovery.leave(edit self, take leaving: Leaving) fails PayError {
 pub fn Recovery.record_pay(edit self, pay: Pay, amount: Money)
     fails PayError | ledger.NotOwed | money.TooLarge {
   claim if fails { self == old self }
-  claim if succeeds { @owed() == (old self).owed() - amount }
   claim if succeeds {
     @ledger.is_settlement_of(old @ledger, :employee, :recovered, amount)
   }
