@@ -24,7 +24,7 @@ fn main() {
   limits = Limits { protected: 1800, percent: 10, priority: 2 }
   progress = Recovery.new(assessed, Policy { limits })
   forecast = [Pay { on: day("2027-01-31"), net: 2200 }, Pay { on: day("2027-02-28"), net: 2200 }]
-  for installment in progress.schedule(forecast).installments {
-    Console.print("{installment.on} {installment.recovery}")  // 220.00, and then 180.00
+  for planned in progress.schedule(forecast).installments {
+    Console.print("{planned.on} {planned.recovery}")  // 220.00, and then 180.00
   }
 }

@@ -4,11 +4,12 @@ pub module
 import time { Date, DayNumber }
 import ./money { Money }
 
-// It covers pay that's dated `from` to `until`, both included. An installment of 0 is a pause.
-// A deduction that leaves nothing more to deduct may be up to `sweep` above the installment.
+// It covers pay that's dated `from` to `until`, both included. `installment` is the agreed most for
+// each of those days, and 0 is a pause. What a day really gives is a `deductions.Installment`. A
+// deduction that leaves nothing more to deduct may be up to `sweep` above the installment.
 pub data Agreement { from: Date, installment: Money, until: Date? = none, sweep: Money = 0 }
 
-// What an agreement says of each day that it covers.
+// What an agreement says of each day that it covers. The employer's limits hold as well.
 pub data Terms { installment: Money, sweep: Money }
 
 // Whether all of `rest` may be taken at once, though it's above the installment. A pause never

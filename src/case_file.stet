@@ -124,7 +124,7 @@ pub fn Case.work_out(self) -> Outcome
 
   // What's planned, what remains and what's disputed come to just what the employee still owes.
   claim if succeeds {
-    planned = result.schedule.installments.sum(installment => installment.recovery)
+    planned = result.schedule.installments.sum(taken => taken.recovery)
     planned + result.schedule.remainder + result.schedule.disputed
       == result.recovery.ledger.employee.outstanding
   }

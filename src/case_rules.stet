@@ -1,5 +1,5 @@
-// What the claims of `Case.work_out` mean. These terms read the case as it was written, and call
-// none of the code that turns it into a policy, a forecast or a ledger.
+// What the claims of `Case.work_out` mean. These definitions read the case as it was written, and
+// call none of the code that turns it into a policy, a forecast or a ledger.
 part of case_file
 
 spec fn Event.recovered_from(self, party: Party) -> Int {
@@ -88,7 +88,7 @@ spec fn DeductionTable.is_below_recovery(self, kind: Text) -> Bool {
   @priorities.get(kind) is some(rank) and rank > @recovery_priority
 }
 
-// The rules for one deduction, in the table's own terms.
+// The rules for one deduction, by the table's own figures.
 spec fn DeductionTable.permits(
   self,
   taken: Installment,
@@ -227,7 +227,7 @@ spec fn PayRun.is_pay_day(self, count: Int, on: Date) -> Bool {
   }
 }
 
-// Whether `history` has one installment for each pay event, in order, under the notice and the
+// Whether `history` has one deduction for each pay event, in order, under the notice and the
 // agreements of the time, and no later agreement covers it.
 spec fn records(
   history: [Installment],

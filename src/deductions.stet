@@ -16,7 +16,8 @@ pub data Limits {
   priority: Int,     // the recovery's own rank, which loses a tie
 }
 
-// What happens to one day's pay.
+// One day's recovery deduction, planned or recorded, and what it leaves of that pay. It isn't the
+// `installment` of an agreement or a repayment plan, which is only an amount.
 pub data Installment {
   on: Date,
   recovery: Money,

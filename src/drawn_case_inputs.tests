@@ -30,8 +30,9 @@ pub data Revision {
   final_percent: WholePercent?,
 }
 
-// `ranks` has one for each of the kinds. Of the revisions in one week, only the first is made.
-pub data Terms {
+// The employer's limits on deductions. `ranks` has one for each of the kinds. Of the revisions in
+// one week, only the first is made.
+pub data Permitted {
   protected: Small,
   percent: WholePercent,
   final_percent: WholePercent?,
@@ -41,7 +42,7 @@ pub data Terms {
   revisions: List<Revision>,
 }
 
-fn Terms.revisions_until(self, last_week: Int) -> List<Revision> {
+fn Permitted.revisions_until(self, last_week: Int) -> List<Revision> {
   var made = List<Revision>()
   for week in -1..=last_week {
     if @revisions.first_where(each => each.week == week) is some(revision) { made.push(revision) }
@@ -50,18 +51,18 @@ fn Terms.revisions_until(self, last_week: Int) -> List<Revision> {
   made
 }
 
-pub fn Terms.in_week(self, week: Int) -> Terms {
-  var terms = self
+pub fn Permitted.in_week(self, week: Int) -> Permitted {
+  var permitted = self
   for revision in @revisions_until(week) {
-    if revision.protected is some(protected) { terms.protected = protected }
-    if revision.percent is some(percent) { terms.percent = percent }
-    if revision.final_percent is some(percent) { terms.final_percent = percent }
+    if revision.protected is some(protected) { permitted.protected = protected }
+    if revision.percent is some(percent) { permitted.percent = percent }
+    if revision.final_percent is some(percent) { permitted.final_percent = percent }
   }
 
-  terms
+  permitted
 }
 
-pub fn Terms.as_table(self) -> DeductionTable {
+pub fn Permitted.as_table(self) -> DeductionTable {
   var priorities = Map<Text, Int>()
   for at, kind in kinds { priorities[kind] = @ranks[at] }
   DeductionTable {

@@ -2,7 +2,7 @@
 // none of the library's code.
 import time { Date }
 import ./case_file { Case, CaseError, PayRun }
-import ./drawn_case_inputs { Deal, Notice, Step, Terms, Wage, Week, date_of }
+import ./drawn_case_inputs { Deal, Notice, Permitted, Step, Wage, Week, date_of }
 import ./recovery { NextStep }
 import ./repayment { Due }
 import ./samples { cents, day, sample_tables }
@@ -13,7 +13,7 @@ pub data Payday { on: Date, recovery: Int, take_home: Int, given_up: List<Int> }
 
 // The lists of amounts are in the order of the parties. The one slip overpaid 2.00 gross.
 pub data Model {
-  terms: Terms,
+  permitted: Permitted,
   owed: List<Int> = [152, 38, 10],
   recovered: List<Int> = [0, 0, 0],
   written_off: List<Int> = [0, 0, 0],
@@ -33,12 +33,17 @@ fn Model.has_plan(self) -> Bool { not @unpaid_cents.is_empty() }
 // Takes a cent at a time, until one more would break a rule. Then the lower deductions give up a
 // cent at a time, until the protected amount is left. `left` is all that there is to deduct.
 fn Model.deduct(self, week: Int, wage: Wage, wanted: Int, left: Int) -> Payday {
-  terms = @terms.in_week(week)
+  permitted = @permitted.in_week(week)
   is_final = @final_pay() is some((final_week, _)) and final_week == week
-  percent = if is_final { terms.final_percent else terms.percent } else { terms.percent }
-  var spare = Int(wage.net) - terms.protected, recovery = 0
+  percent = if is_final {
+    permitted.final_percent else permitted.percent
+  } else {
+    permitted.percent
+  }
+
+  var spare = Int(wage.net) - permitted.protected, recovery = 0
   for at, amount in wage.others {
-    if terms.ranks[at] <= terms.rank { spare -= amount }
+    if permitted.ranks[at] <= permitted.rank { spare -= amount }
   }
 
   while recovery < wanted and recovery < spare and (recovery + 1) * 100 <= wage.net * percent {
@@ -53,10 +58,10 @@ fn Model.deduct(self, week: Int, wage: Wage, wanted: Int, left: Int) -> Payday {
 
   var take_home = Int(wage.net) - recovery - wage.others.sum(amount => Int(amount))
   var given_up: List<Int> = [0, 0, 0]
-  while recovery > 0 and take_home < terms.protected {
+  while recovery > 0 and take_home < permitted.protected {
     lowest = [0, 1, 2]
         .filter(at => given_up[at] < wage.others[at])
-        .max_by(at => (terms.ranks[at], at))
+        .max_by(at => (permitted.ranks[at], at))
       else panic("there was pay to spare")
     given_up[lowest] += 1
     take_home += 1
@@ -162,18 +167,18 @@ pub fn Model.next_step(self, wages: [Wage]) -> NextStep {
     return :await_more_pay
   }
 
-  if remainder + @disputed > @terms.write_off_up_to { :invoice } else { :write_off }
+  if remainder + @disputed > @permitted.write_off_up_to { :invoice } else { :write_off }
 }
 
 // A step that has to be refused is tried and then left out, so that the later ones still count.
-pub fn played(terms: Terms, wages: [Wage], steps: [Step]) -> (Case, Model) {
+pub fn played(permitted: Permitted, wages: [Wage], steps: [Step]) -> (Case, Model) {
   var rules = sample_tables()
   rules.tax_years[2].tax[0].above = 0
   line = Line { name: "allowance", paid: 2, correct: 0 }
   var case = Case {
     claimed_on: date_of(0),
     tables: rules,
-    permitted_deductions: terms.as_table(),
+    permitted_deductions: permitted.as_table(),
     slips: [Slip { paid_on: day("2026-12-31"), lines: [line], tax: 0.38, pension: 0.10 }],
   }
 
@@ -185,7 +190,7 @@ pub fn played(terms: Terms, wages: [Wage], steps: [Step]) -> (Case, Model) {
     })
   }
 
-  var model = Model { terms }
+  var model = Model { permitted }
   for step in steps {
     case.events.push(step.as_event())
     if model.accepts(step) { continue }

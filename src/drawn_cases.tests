@@ -4,7 +4,7 @@ import json
 import ./case_file { Case, CaseError, Deductions, Event, FinalPay, LeavingEvent, PayEvent }
 import ./deductions { Installment }
 import ./drawn_case_inputs {
-  Deal, Notice, Revision, Small, Step, Steps, Terms, Wage, Wages, Week, date_of, kinds,
+  Deal, Notice, Permitted, Revision, Small, Step, Steps, Wage, Wages, Week, date_of, kinds,
 }
 import ./drawn_case_model { Model, Payday, played }
 import ./findings { Party }
@@ -13,19 +13,19 @@ import ./money { Money }
 import ./recovery { Schedule }
 import ./samples { cents }
 
-fn payday_of(installment: Installment) -> Payday {
+fn payday_of(taken: Installment) -> Payday {
   Payday {
-    on: installment.on,
-    recovery: installment.recovery.units,
-    take_home: installment.take_home.units,
+    on: taken.on,
+    recovery: taken.recovery.units,
+    take_home: taken.take_home.units,
     given_up: kinds.map(kind => {
-      installment.displaced.filter(part => part.kind == kind).sum(part => part.amount.units)
+      taken.displaced.filter(part => part.kind == kind).sum(part => part.amount.units)
     }),
   }
 }
 
-fn expect_like_model(terms: Terms, wages: [Wage], steps: [Step]) {
-  (case, model) = played(terms, wages, steps)
+fn expect_like_model(permitted: Permitted, wages: [Wage], steps: [Step]) {
+  (case, model) = played(permitted, wages, steps)
   outcome = Case.parse(json.encode(case)).work_out()
   balances = Party.all.map(party => outcome.recovery.ledger.balance(party))
   expect balances.map(balance => balance.outstanding.units) == model.owed
@@ -41,13 +41,17 @@ fn expect_like_model(terms: Terms, wages: [Wage], steps: [Step]) {
   expect outcome.schedule.next_step == model.next_step(wages)
 }
 
-test "a case matches a plain model, after any events" (terms: Terms, wages: Wages, steps: Steps) {
-  expect_like_model(terms, wages, steps)
+test "a case matches a plain model, after any events" (
+  permitted: Permitted,
+  wages: Wages,
+  steps: Steps,
+) {
+  expect_like_model(permitted, wages, steps)
 }
 
 // Drawn steps seldom give a leaver a plan early enough for much to follow it.
 test "a case matches the model, after any events that follow a plan" (
-  terms: Terms,
+  permitted: Permitted,
   wages: Wages,
   last_week: Week,
   first_week: Week,
@@ -58,19 +62,19 @@ test "a case matches the model, after any events that follow a plan" (
     :leave(Notice { last_week, final_pay: none }),
     :repay(first_week, installment),
   ]
-  expect_like_model(terms, wages, opening + steps)
+  expect_like_model(permitted, wages, opening + steps)
 }
 
 // Drawn steps seldom dispute enough for a ruling to be accepted.
 fn ruled_in(week: Week) -> List<Step> { [:dispute(152), :rule(0, 40, week)] }
 
 test "a case matches the model, after any events that follow a dated ruling" (
-  terms: Terms,
+  permitted: Permitted,
   wages: Wages,
   week: Week,
   steps: Steps,
 ) {
-  expect_like_model(terms, wages, ruled_in(week) + steps)
+  expect_like_model(permitted, wages, ruled_in(week) + steps)
 }
 
 // Drawn steps seldom leave so little that it can be swept. These leave 0.40 undisputed.
@@ -84,26 +88,26 @@ fn near_the_end(installment: Small, sweep: Small) -> List<Step> {
 }
 
 test "a case matches the model, after any events that follow an agreement to sweep" (
-  terms: Terms,
+  permitted: Permitted,
   wages: Wages,
   installment: Small,
   sweep: Small,
   steps: Steps,
 ) {
-  expect_like_model(terms, wages, near_the_end(installment, sweep) + steps)
+  expect_like_model(permitted, wages, near_the_end(installment, sweep) + steps)
 }
 
 test "a recorded deduction of about all that's left is accepted just if the model accepts it" (
-  terms: Terms,
+  permitted: Permitted,
   wage: Wage,
   installment: Small,
   sweep: Small,
 ) {
-  expect_like_model(terms, [], near_the_end(installment, sweep) + [:pay(0, wage, each(39, 40))])
+  expect_like_model(permitted, [], near_the_end(installment, sweep) + [:pay(0, wage, each(39, 40))])
 }
 
 test "if pay is as forecast, each planned deduction can be recorded in turn, just as planned" (
-  terms: Terms,
+  permitted: Permitted,
   wages: Wages,
   installment: Small,
   sweep: Small,
@@ -111,7 +115,7 @@ test "if pay is as forecast, each planned deduction can be recorded in turn, jus
   steps: Steps,
 ) {
   opening: List<Step> = each([], near_the_end(installment, sweep), ruled_in(ruling_week))
-  (start, model) = played(terms, wages, opening + steps)
+  (start, model) = played(permitted, wages, opening + steps)
   var case = start
   first = case.work_out()
   planned = first.schedule.installments
@@ -141,14 +145,14 @@ test "if pay is as forecast, each planned deduction can be recorded in turn, jus
 }
 
 test "a change of limits never alters or refuses a deduction from before it" (
-  terms: Terms,
+  permitted: Permitted,
   wages: Wages,
   steps: Steps,
   added: Revision,
 ) {
   earlier_steps = steps.filter(step => not (step is :pay(week, _, _) and week >= added.week))
-  (case, _) = played(terms, wages, earlier_steps)
-  revised = Terms { ..terms, revisions: [added] + terms.revisions }
+  (case, _) = played(permitted, wages, earlier_steps)
+  revised = Permitted { ..permitted, revisions: [added] + permitted.revisions }
   before = case.work_out()
   after = Case { ..case, permitted_deductions: revised.as_table() }.work_out()
   from = date_of(added.week)
@@ -170,12 +174,12 @@ fn with_deductions(event: Event, deductions: Deductions?) -> Event? {
 }
 
 test "deductions that are left out count as none just if no forecast day lists any" (
-  terms: Terms,
+  permitted: Permitted,
   wages: Wages,
   steps: Steps,
   listed: Week,
 ) {
-  var case = played(terms, wages, steps).0
+  var case = played(permitted, wages, steps).0
   for edit run in case.future_pay {
     if run.on != date_of(listed) { run.deductions = Map() }
   }

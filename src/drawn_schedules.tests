@@ -12,7 +12,7 @@ type Rank = Int where 1 <= it <= 5
 type WholePercent = Int where 0 <= it <= 100
 type Small = Int where 0 <= it <= 40
 type Wage { net: u8, others: List<(Rank, Small)> }
-type Terms { protected: Small, percent: WholePercent, final_percent: WholePercent }
+type Permitted { protected: Small, percent: WholePercent, final_percent: WholePercent }
 
 const recovery_rank = 3
 
@@ -42,28 +42,28 @@ fn Wage.as_pay(self, week: Int) -> Pay {
   Pay { on: pay_day(week), net: cents(@net), deductions: others }
 }
 
-fn recovery_of(debt: Int, terms: Terms) -> Recovery {
+fn recovery_of(debt: Int, permitted: Permitted) -> Recovery {
   line = Line { name: "meals", paid: cents(debt), correct: 0, treatment: :tax_free }
   slip = Slip { paid_on: day("2026-12-31"), lines: [line], tax: 0, pension: 0 }
   limits = Limits {
-    protected: cents(terms.protected),
-    percent: money.Rate(terms.percent),
+    protected: cents(permitted.protected),
+    percent: money.Rate(permitted.percent),
     priority: recovery_rank,
   }
 
   Recovery.new(assessment.assess([slip], sample_tables(), day("2027-01-08")), Policy {
     limits,
-    final_percent: money.Rate(terms.final_percent),
+    final_percent: money.Rate(permitted.final_percent),
   })
 }
 
 test "a schedule matches taking a cent at a time, and can be carried out" (
   debt: u8,
-  terms: Terms,
+  permitted: Permitted,
   wages: List<Wage>,
   leaves: (Small, Wage)?,
 ) {
-  var progress = recovery_of(debt, terms), forecast = List<Pay>(), real_wages = copy wages
+  var progress = recovery_of(debt, permitted), forecast = List<Pay>(), real_wages = copy wages
   for week, wage in wages { forecast.push(wage.as_pay(week)) }
   if leaves is some((weeks, final_wage)) {
     real_wages.truncate(weeks)
@@ -77,19 +77,19 @@ test "a schedule matches taking a cent at a time, and can be carried out" (
   for week, wage in real_wages {
     if owed == 0 { break }
     is_final = leaves is not none and week == real_wages.size - 1
-    percent = if is_final { terms.final_percent } else { terms.percent }
-    taken = most_allowed(wage, terms.protected, percent, owed)
-    installment = planned.installments[week]
-    expect installment.on == pay_day(week) and installment.recovery.units == taken
+    percent = if is_final { permitted.final_percent } else { permitted.percent }
+    taken = most_allowed(wage, permitted.protected, percent, owed)
+    deduction = planned.installments[week]
+    expect deduction.on == pay_day(week) and deduction.recovery.units == taken
 
     // No deduction gives up more than it has, or anything while the take-home could spare it.
-    for part in installment.displaced {
+    for part in deduction.displaced {
       expect wage.as_pay(week).deductions
         .any(other => other.kind == part.kind and other.amount >= part.amount)
-      expect installment.take_home.units == terms.protected
+      expect deduction.take_home.units == permitted.protected
     }
 
-    // Carrying out one installment leaves the rest of the plan as it was.
+    // Carrying out one deduction leaves the rest of the plan as it was.
     progress.record_pay(wage.as_pay(week), cents(taken))
     owed -= taken
     done += 1

@@ -1,5 +1,5 @@
 // Reads the statements of drawn cases, and compares them with the model in drawn_case_model.tests.
-import ./drawn_case_inputs { Step, Steps, Terms, Wages, kinds }
+import ./drawn_case_inputs { Permitted, Step, Steps, Wages, kinds }
 import ./drawn_case_model { Payday, played }
 import ./money { Amount }
 import ./samples { cents }
@@ -32,11 +32,11 @@ fn expect_paydays(text: Str, paydays: [Payday]) {
 const warning_start = "The employee keeps "
 
 test "a statement shows the model's balances and deductions" (
-  terms: Terms,
+  permitted: Permitted,
   wages: Wages,
   steps: Steps,
 ) {
-  (case, model) = played(terms, wages, steps)
+  (case, model) = played(permitted, wages, steps)
   written = statement.write(case.work_out())
   (text, _) = written.cut_text(warning_start)
   expect rows_of(text, "Recovered, with the offset") == [with_total(model.recovered)]
@@ -60,7 +60,7 @@ test "a statement shows the model's balances and deductions" (
 }
 
 test "a statement warns just while tax or pension is claimed on pay that the employee was let keep" (
-  terms: Terms,
+  permitted: Permitted,
   wages: Wages,
   steps: Steps,
 ) {
@@ -70,7 +70,7 @@ test "a statement warns just while tax or pension is claimed on pay that the emp
     :receive(:tax_office, each(0, 38)),
     :write_off(:pension_fund, each(0, 10)),
   ]
-  (case, model) = played(terms, wages, opening + steps)
+  (case, model) = played(permitted, wages, opening + steps)
   text = statement.write(case.work_out())
   (_, warning) = text.cut_text(warning_start)
   kept = model.written_off[0]

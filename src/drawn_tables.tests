@@ -255,9 +255,9 @@ test "an assessment matches a plain model, whatever the tables" (
     } else if (paid.tax - expected.tax).abs() > law.tolerance {
       expect assessment.assess(tried, rules, claimed_on) fails SlipError.tax_differs(_, _, _)
     } else {
-      undisputed = run_payroll(year, payday.items, item => min(item.paid, item.correct))
-      over = difference(undisputed, paid)
-      under = difference(undisputed, run_payroll(year, payday.items, item => item.correct))
+      paid_and_due = run_payroll(year, payday.items, item => min(item.paid, item.correct))
+      over = difference(paid_and_due, paid)
+      under = difference(paid_and_due, run_payroll(year, payday.items, item => item.correct))
       given.push(slip)
       rows.push((slip.paid_on, over, under))
       entries.append(law.entries(year, place, today, over, under))

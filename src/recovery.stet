@@ -70,9 +70,10 @@ pub type Recovery {
 pub Recovery is Equal
 
 pub data Schedule {
-  installments: List<Installment>,  // one for each pay day, until all that's undisputed is taken
-  remainder: Money,                 // what's still owed after the last of them, and isn't disputed
-  next_step: NextStep,              // what to do about the remainder
+  // each pay day's deduction, until all that's undisputed is taken
+  installments: List<Installment>,
+  remainder: Money,     // what's still owed after the last of them, and isn't disputed
+  next_step: NextStep,  // what to do about the remainder
   disputed: Money = 0,
   dues: List<Due> = [],  // empty unless the next step is to collect
 }
@@ -199,7 +200,7 @@ pub fn Recovery.new(assessed: Assessment, policy: Policy) -> Recovery {
 // What the employee still owes.
 pub fn Recovery.owed(self) -> Money { @ledger.employee.outstanding }
 
-// The part of that which can be recovered or written off without a ruling.
+// The part of that which no `dispute` holds back, so it can be recovered or written off now.
 pub fn Recovery.undisputed(self) -> Money {
   claim result + @disputed == @ledger.employee.outstanding
 
@@ -212,7 +213,7 @@ pub fn Recovery.undisputed(self) -> Money {
 pub fn Recovery.schedule(self, forecast: [Pay]) -> Schedule
     fails PastTheCalendar | PayError | money.TooLarge {
   claim if succeeds {
-    planned = result.installments.sum(installment => installment.recovery)
+    planned = result.installments.sum(taken => taken.recovery)
     planned + result.remainder + result.disputed == @owed() and result.disputed == @disputed
   }
 
@@ -228,11 +229,11 @@ pub fn Recovery.schedule(self, forecast: [Pay]) -> Schedule
   claim if is_in_order and is_in_range { succeeds or (could_overrun and fails PastTheCalendar) }
   claim if succeeds { is_in_order }
 
-  // Each installment is fair to a pay that the employee will really get.
+  // Each deduction is fair to a pay that the employee will really get.
   claim if succeeds {
-    every installment in result.installments {
+    every planned in result.installments {
       any pay: Pay {
-        @expects(pay, forecast) and installment.is_fair(pay, @limits_for(pay.on))
+        @expects(pay, forecast) and planned.is_fair(pay, @limits_for(pay.on))
       }
     }
   }
@@ -260,7 +261,7 @@ pub fn Recovery.schedule(self, forecast: [Pay]) -> Schedule
   // sweep.
   claim if succeeds {
     every at, planned in result.installments {
-      earlier = result.installments[..at].sum(installment => installment.recovery)
+      earlier = result.installments[..at].sum(taken => taken.recovery)
       @takes_its_share(planned, @undisputed() - earlier, forecast)
     }
   }
@@ -296,7 +297,7 @@ pub fn Recovery.schedule(self, forecast: [Pay]) -> Schedule
   }
 
   claim if succeeds and @history.last() is some(last) {
-    every installment in result.installments { last.on < installment.on }
+    every planned in result.installments { last.on < planned.on }
   }
 
   var installments = List<Installment>(), remainder = @undisputed()
@@ -318,16 +319,16 @@ pub fn Recovery.schedule(self, forecast: [Pay]) -> Schedule
 
     if at > 0 and pay.on <= forecast[at - 1].on { fail PayError.out_of_order(pay.on) }
     if remainder > 0 and @is_usual_pay_day(pay.on) and @lateness(pay.on) is none {
-      installment = @deduct(pay, wanted: remainder, rest: remainder)
-      remainder -= installment.recovery
-      installments.push(installment)
+      taken = @deduct(pay, wanted: remainder, rest: remainder)
+      remainder -= taken.recovery
+      installments.push(taken)
     }
   }
 
   if remainder > 0 and @final_pay() is some(pay) and @lateness(pay.on) is none {
-    installment = @deduct(pay, wanted: remainder, rest: remainder)
-    remainder -= installment.recovery
-    installments.push(installment)
+    taken = @deduct(pay, wanted: remainder, rest: remainder)
+    remainder -= taken.recovery
+    installments.push(taken)
   }
 
   dues: List<Due> = if @repayment is some(current) { current.dues(remainder) } else { [] }
@@ -403,10 +404,10 @@ pub fn Recovery.record_pay(edit self, pay: Pay, amount: Money)
   }
 
   rest = @undisputed()
-  installment = @deduct(pay, wanted: min(amount, rest), rest: rest)
-  if installment.recovery < amount { fail PayError.too_much(pay.on, amount, installment.recovery) }
+  taken = @deduct(pay, wanted: min(amount, rest), rest: rest)
+  if taken.recovery < amount { fail PayError.too_much(pay.on, amount, taken.recovery) }
   @ledger.settle(:employee, :recovered, amount)
-  @history.push(installment)
+  @history.push(taken)
 }
 
 // Records money that came back outside payroll, or that the employer gave up.

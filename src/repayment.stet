@@ -4,7 +4,9 @@ pub module
 import time { Date }
 import ./money { Amount, Money }
 
+// `installment` is the amount of each monthly due. The leaver pays it, and it isn't deducted.
 pub data Plan { first_due: Date, installment: Money }
+
 pub data Due { on: Date, amount: Money }
 
 // A plan that's in force, and what has been received from the employee since it was made.

@@ -59,14 +59,14 @@ pub spec fn Slip.underpaid(self) -> Int {
   @lines.sum(line => max(line.correct.units - line.paid.units, 0))
 }
 
-// A slip's lines as they were paid, as they should have been, or as far as the two agree.
-pub type Version = paid | correct | undisputed
+// A slip's lines as they were paid, as they should have been, or as far as they were both.
+pub type Version = paid | correct | paid_and_due
 
 spec fn Line.cents(self, version: Version) -> Int {
   match version {
     :paid => @paid.units
     :correct => @correct.units
-    :undisputed => min(@paid.units, @correct.units)
+    :paid_and_due => min(@paid.units, @correct.units)
   }
 }
 
@@ -102,18 +102,18 @@ pub spec fn Slip.by_tables(self, version: Version, year: TaxYear) -> Cents {
   Cents { net: gross_of(@lines, version) - pension - tax, tax, pension }
 }
 
-// What was really withheld beyond the charge on the undisputed pay, as far as the overpayment
-// accounts for it. The rest of the overpayment reached the employee.
+// What was really withheld beyond the charge on what was both paid and due, as far as the
+// overpayment accounts for it. The rest of the overpayment reached the employee.
 pub spec fn Slip.over(self, year: TaxYear) -> Cents {
-  base = @by_tables(:undisputed, year)
+  base = @by_tables(:paid_and_due, year)
   pension = min(max(@pension.units - base.pension, 0), @overpaid())
   tax = min(max(@tax.units - base.tax, 0), @overpaid() - pension)
   Cents { net: @overpaid() - pension - tax, tax, pension }
 }
 
-// What the correct pay would have added to the undisputed pay.
+// What the correct pay would have added to what was both paid and due.
 pub spec fn Slip.under(self, year: TaxYear) -> Cents {
-  base = @by_tables(:undisputed, year)
+  base = @by_tables(:paid_and_due, year)
   due = @by_tables(:correct, year)
   Cents { net: due.net - base.net, tax: due.tax - base.tax, pension: due.pension - base.pension }
 }
@@ -132,14 +132,16 @@ pub spec fn Slip.is_too_large(self) -> Bool {
 pub fn Slip.is_correct(self) -> Bool {
   claim result == (@overpaid() == 0 and @underpaid() == 0)
   claim every year: TaxYear {
-    if result { @by_tables(:correct, year) == @by_tables(:undisputed, year) }
+    if result {
+      @by_tables(:correct, year) == @by_tables(:paid_and_due, year)
+    }
   }
 
   @lines.all(line => line.paid == line.correct)
 }
 
-// Both mistakes are measured from the undisputed pay, which is the part of each line that was both
-// paid and due. So equal mistakes in lines that are treated alike cancel exactly, in any band.
+// Both mistakes are measured from the part of each line that was both paid and due. So equal
+// mistakes in lines that are treated alike cancel exactly, in any band.
 pub fn Slip.rework(self, year: TaxYear, tolerance: Money) -> Mistake
     fails SlipError | money.TooLarge {
   claim if succeeds { result.over.gross().units == @overpaid() }
@@ -164,15 +166,15 @@ pub fn Slip.rework(self, year: TaxYear, tolerance: Money) -> Mistake
   // No more is reversed than was withheld.
   claim if succeeds { result.over.tax <= @tax and result.over.pension <= @pension }
 
-  var paid = Earnings {}, undisputed = Earnings {}, correct = Earnings {}
+  var paid = Earnings {}, paid_and_due = Earnings {}, correct = Earnings {}
   for at, line in @lines {
     invariant paid.is_total_of(@lines[..at], :paid)
-    invariant undisputed.is_total_of(@lines[..at], :undisputed)
+    invariant paid_and_due.is_total_of(@lines[..at], :paid_and_due)
     invariant correct.is_total_of(@lines[..at], :correct)
-    invariant undisputed.is_part_of(paid) and undisputed.is_part_of(correct)
+    invariant paid_and_due.is_part_of(paid) and paid_and_due.is_part_of(correct)
 
     paid.add(line.paid, line.treatment)
-    undisputed.add(min(line.paid, line.correct), line.treatment)
+    paid_and_due.add(min(line.paid, line.correct), line.treatment)
     correct.add(line.correct, line.treatment)
   }
 
@@ -185,13 +187,13 @@ pub fn Slip.rework(self, year: TaxYear, tolerance: Money) -> Mistake
     fail SlipError.tax_differs(@paid_on, @tax, expected.tax)
   }
 
-  proof withholding_follows_pay(undisputed, paid, year)
-  proof withholding_follows_pay(undisputed, correct, year)
-  base = undisputed.withholding(year)
+  proof withholding_follows_pay(paid_and_due, paid, year)
+  proof withholding_follows_pay(paid_and_due, correct, year)
+  base = paid_and_due.withholding(year)
   withheld = Withholding { tax: @tax, pension: @pension }
   Mistake {
-    over: split(paid.gross - undisputed.gross, base, withheld),
-    under: split(correct.gross - undisputed.gross, base, correct.withholding(year)),
+    over: split(paid.gross - paid_and_due.gross, base, withheld),
+    under: split(correct.gross - paid_and_due.gross, base, correct.withholding(year)),
   }
 }
 

@@ -110,13 +110,9 @@ fn ledger_section(books: Ledger) -> Text {
 
 fn pay_section(title: Str, installments: [Installment]) -> Text {
   var rows: List<List<Text>> = [[title, "Recovery", "Take-home"]]
-  for installment in installments {
-    var row: List<Text> = [
-      "{installment.on}",
-      shown(installment.recovery),
-      shown(installment.take_home),
-    ]
-    waiting = installment.displaced.map(part => "{shown(part.amount)} of {part.kind}")
+  for taken in installments {
+    var row: List<Text> = ["{taken.on}", shown(taken.recovery), shown(taken.take_home)]
+    waiting = taken.displaced.map(part => "{shown(part.amount)} of {part.kind}")
     if not waiting.is_empty() { row.push("displaces " + waiting.join(", ")) }
     rows.push(row)
   }
