@@ -1,5 +1,82 @@
-// Records the terms that the employer and the employee come to.
+// The calls that record what has happened. One that's refused changes nothing.
 part of recovery
+
+// Records that `amount` was recovered from this pay, which may differ from the forecast. The amount
+// may be less than the limits and the agreements allow, but not more. One that's above the
+// installment has to sweep up all that's undisputed.
+pub fn Recovery.record_pay(edit self, pay: Pay, amount: Money)
+    fails PayError | ledger.NotOwed | money.TooLarge {
+  claim if fails { self == old self }
+  claim if succeeds {
+    @ledger.is_settlement_of(old @ledger, :employee, :recovered, amount)
+  }
+
+  claim self == Recovery { ..old self, ledger: @ledger, history: @history }
+  claim if succeeds {
+    @history.last() is some(last)
+      and @history == old @history + [last]
+      and last.recovery == amount
+      and last.is_fair(pay, @limits_for(pay.on))
+      and @is_as_agreed(last, @undisputed() == 0)
+  }
+
+  // It's accepted just when the pay is still to come, and the amount is undisputed, allowed and
+  // agreed.
+  claim succeeds
+    == ((old self).is_still_paid_on(pay.on)
+      and pay.deducted() <= money.max_money
+      and (amount <= min((old self).undisputed(), @most_from(pay))
+        or (amount == (old self).undisputed() and @sweeps(pay, amount))))
+
+  if @lateness(pay.on) is some(reason) { fail reason }
+  if @leaving is some(leaving) and pay.on > (leaving.final_pay?.on else leaving.last_day) {
+    fail PayError.after_leaving(pay.on)
+  }
+
+  rest = @undisputed()
+  taken = @deduct(pay, wanted: min(amount, rest), rest: rest)
+  if taken.recovery < amount { fail PayError.too_much(pay.on, amount, taken.recovery) }
+  @ledger.settle(:employee, :recovered, amount)
+  @history.push(taken)
+}
+
+// Records money that came back outside payroll, or that the employer gave up.
+pub fn Recovery.settle(edit self, party: Party, how: Settlement, amount: Money)
+    fails DisputeError | ledger.NotOwed {
+  spec held_back = if party == :employee { old @disputed } else { 0 }
+
+  claim fails == (amount > (old @ledger).balance(party).outstanding - held_back)
+  claim if fails { self == old self }
+  claim if succeeds { @ledger.is_settlement_of(old @ledger, party, how, amount) }
+  claim self == Recovery { ..old self, ledger: @ledger, repayment: @repayment }
+
+  // Only what the employee pays counts toward a plan's dues.
+  claim @repayment?.plan == (old @repayment)?.plan
+  claim if @repayment is some(now) and old @repayment is some(before) {
+    is_paid = succeeds and party == :employee and how == :recovered
+    now.paid == before.paid + if is_paid { amount } else { 0 }
+  }
+
+  if party == :employee and @disputed > 0 and amount > @undisputed() {
+    fail DisputeError.more_than_undisputed(amount, @undisputed())
+  }
+
+  @ledger.settle(party, how, amount)
+  if party == :employee and how == :recovered and edit @repayment is some(current) {
+    current.paid += amount
+  }
+}
+
+// Records that the employee is leaving. A later call replaces this one.
+pub fn Recovery.leave(edit self, take leaving: Leaving) fails PayError {
+  spec notice = old leaving
+
+  claim self == if succeeds { Recovery { ..old self, leaving: notice } } else { old self }
+  claim fails == (notice.final_pay is some(pay) and @is_past(pay.on))
+
+  if leaving.final_pay is some(pay) and @lateness(pay.on) is some(reason) { fail reason }
+  @leaving = leaving
+}
 
 pub type AgreementError =
   | ends_before_start(from: Date, until: Date)
