@@ -29,7 +29,7 @@ pub fn Recovery.record_pay(edit self, pay: Pay, amount: Money)
         or (amount == (old self).undisputed() and @sweeps(pay, amount))))
 
   if @lateness(pay.on) is some(reason) { fail reason }
-  if @leaving is some(leaving) and pay.on > (leaving.final_pay?.on else leaving.last_day) {
+  if @leaving is some(leaving) and pay.on > leaving.last_recordable_day() {
     fail PayError.after_leaving(pay.on)
   }
 

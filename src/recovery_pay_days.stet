@@ -31,11 +31,27 @@ fn Recovery.lateness(self, on: Date) -> PayError? {
 
 fn Recovery.final_pay(self) -> read Pay? { try (try @leaving).final_pay }
 
-// A leaver's forecast ends with their last day, and the final pay replaces what follows it.
+// A leaver's pay ends on the last day if there's no final pay. If there is one, each of the three
+// functions below needs a different end.
+
+// Recording: no pay follows the final one. Pay between the last day and a later final pay may
+// really be paid, so it can be recorded.
+fn Leaving.last_recordable_day(self) -> Date { @final_pay?.on else @last_day }
+
+// Planning: the forecast isn't relied on after the last day, since the final pay may replace it.
+// Nor is it on the final pay's own day, which is planned from the notice's figures.
+fn Leaving.keeps_forecast_day(self, on: Date) -> Bool {
+  if @final_pay is some(pay) and on >= pay.on { return false }
+  on <= @last_day
+}
+
+// Judging whether a forecast stops short: it need only reach the sooner of the two dates, since
+// none of its later days would be planned.
+fn Leaving.forecast_needed_until(self) -> Date { min(@last_day, @final_pay?.on else @last_day) }
+
 fn Recovery.is_usual_pay_day(self, on: Date) -> Bool {
   leaving = @leaving else return true
-  if leaving.final_pay is some(pay) and on >= pay.on { return false }
-  on <= leaving.last_day
+  leaving.keeps_forecast_day(on)
 }
 
 // Recovers as much of `wanted` as the day's limits and its agreement allow. `rest` is all that's

@@ -159,6 +159,5 @@ fn Recovery.next_step(self, remainder: Money, forecast_end: Date?) -> NextStep {
 fn Recovery.unforecast_days(self, leaving: Leaving, forecast_end: Date?) -> Int {
   var known = @claimed_on
   for day in [@ruled_on, @history.last()?.on, forecast_end] { known = max(known, day else known) }
-  end = min(leaving.last_day, leaving.final_pay?.on else leaving.last_day)
-  end.day_number() - known.day_number()
+  leaving.forecast_needed_until().day_number() - known.day_number()
 }
