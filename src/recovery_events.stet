@@ -34,7 +34,7 @@ pub fn Recovery.record_pay(edit self, pay: Pay, amount: Money)
   }
 
   rest = @undisputed()
-  taken = @deduct(pay, wanted: min(amount, rest), rest: rest)
+  taken = if amount < rest { @deduct_part(pay, amount) } else { @deduct_rest(pay, rest) }
   if taken.recovery < amount { fail PayError.too_much(pay.on, amount, taken.recovery) }
   @ledger.settle(:employee, :recovered, amount)
   @history.push(taken)

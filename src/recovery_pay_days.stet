@@ -54,44 +54,66 @@ fn Recovery.is_usual_pay_day(self, on: Date) -> Bool {
   leaving.keeps_forecast_day(on)
 }
 
-// Recovers as much of `wanted` as the day's limits and its agreement allow. `rest` is all that's
-// left to deduct, and a sweep takes the whole of it or doesn't happen.
-fn Recovery.deduct(self, pay: Pay, wanted: Money, rest: Money) -> Installment fails money.TooLarge {
+// What caps one day's deduction: the employer's limits, and the terms of any agreement.
+type Caps { limits: Limits, terms: Terms? }
+
+// A leaver's final pay has its own percentage, and no agreement limits it.
+fn Recovery.caps_on(self, on: Date) -> Caps {
+  claim result.limits == @limits_for(on) and result.terms == @terms_for(on)
+
+  // Leaving doesn't weaken the protected amount, or any other deduction's rank.
+  claim result.limits.priority == @policy.limits.priority
+    and result.limits.protected
+      == (changes.in_force(@policy.changes, on).protected else @policy.limits.protected)
+
+  top = @policy.limits
+  changed = @timeline.on(on)
+  usual = Limits {
+    protected: changed.protected else top.protected,
+    percent: changed.percent else top.percent,
+    priority: top.priority,
+  }
+
+  if @final_pay()?.on != on { return Caps { limits: usual, terms: @agreed.terms_on(on) } }
+  percent = changed.final_percent else @policy.final_percent else usual.percent
+  Caps { limits: Limits { ..usual, percent }, terms: none }
+}
+
+// Recovers as much of `wanted` as the limits and the agreed installment allow. It never sweeps.
+fn Caps.deduct(self, pay: Pay, wanted: Money) -> Installment fails money.TooLarge {
+  deductions.deduct(pay, @limits, min(wanted, @terms?.installment else wanted))
+}
+
+// Recovers as much as it can of `rest`, which is all that's left to deduct. A sweep takes the whole
+// of it or doesn't happen.
+fn Recovery.deduct_rest(self, pay: Pay, rest: Money) -> Installment fails money.TooLarge {
   claim fails == (pay.deducted() > money.max_money)
   claim if succeeds {
     result.is_fair(pay, @limits_for(pay.on)) and @is_as_agreed(result, result.recovery == rest)
   }
 
   claim if succeeds {
-    result.recovery
-      == if wanted == rest and @sweeps(pay, rest) { rest } else { min(wanted, @most_from(pay)) }
+    result.recovery == if @sweeps(pay, rest) { rest } else { min(rest, @most_from(pay)) }
   }
 
-  limits = @limits_on(pay.on)
-  terms: Terms? = if @final_pay()?.on == pay.on { none } else { @agreed.terms_on(pay.on) }
-  if wanted == rest and terms is some(agreed) and agreed.can_sweep(rest) {
-    swept = deductions.deduct(pay, limits, rest)
+  caps = @caps_on(pay.on)
+  if caps.terms is some(terms) and terms.can_sweep(rest) {
+    swept = deductions.deduct(pay, caps.limits, rest)
     if swept.recovery == rest { return swept }
   }
 
-  deductions.deduct(pay, limits, min(wanted, terms?.installment else wanted))
+  caps.deduct(pay, rest)
 }
 
-fn Recovery.limits_on(self, on: Date) -> Limits {
-  claim result == @limits_for(on)
-
-  // Leaving doesn't weaken the protected amount, or any other deduction's rank.
-  claim result.priority == @policy.limits.priority
-    and result.protected
-      == (changes.in_force(@policy.changes, on).protected else @policy.limits.protected)
-
-  top = @policy.limits
-  changed = @timeline.on(on)
-  usual_percent = changed.percent else top.percent
-  final_percent = changed.final_percent else @policy.final_percent else usual_percent
-  Limits {
-    protected: changed.protected else top.protected,
-    percent: if @final_pay()?.on == on { final_percent } else { usual_percent },
-    priority: top.priority,
+// Recovers as much as it can of `wanted`, which leaves something to deduct, and so can't be a
+// sweep.
+fn Recovery.deduct_part(self, pay: Pay, wanted: Money) -> Installment fails money.TooLarge {
+  claim fails == (pay.deducted() > money.max_money)
+  claim if succeeds {
+    result.is_fair(pay, @limits_for(pay.on)) and @is_as_agreed(result, false)
   }
+
+  claim if succeeds { result.recovery == min(wanted, @most_from(pay)) }
+
+  @caps_on(pay.on).deduct(pay, wanted)
 }

@@ -124,14 +124,14 @@ pub fn Recovery.schedule(self, forecast: [Pay]) -> Schedule
 
     if at > 0 and pay.on <= forecast[at - 1].on { fail PayError.out_of_order(pay.on) }
     if remainder > 0 and @is_usual_pay_day(pay.on) and @lateness(pay.on) is none {
-      taken = @deduct(pay, wanted: remainder, rest: remainder)
+      taken = @deduct_rest(pay, remainder)
       remainder -= taken.recovery
       installments.push(taken)
     }
   }
 
   if remainder > 0 and @final_pay() is some(pay) and @lateness(pay.on) is none {
-    taken = @deduct(pay, wanted: remainder, rest: remainder)
+    taken = @deduct_rest(pay, remainder)
     remainder -= taken.recovery
     installments.push(taken)
   }
