@@ -94,13 +94,8 @@ pub CaseError is Shown {
   }
 }
 
-data DeductionsLeftOut {}
-
-DeductionsLeftOut is Shown {
-  fn text(self) -> LogLine {
-    "`deductions` has to be given, since the forecast has some. Write \{} if there are none"
-  }
-}
+const deductions_left_out =
+  "`deductions` has to be given, since the forecast has some. Write \{} if there are none"
 
 // An unknown name is refused, since a misspelled `deductions` would hide pay that's spoken for.
 pub fn Case.parse(source: [u8]) -> Case fails json.Error { json.decode_strict<Case>(source) }
@@ -199,7 +194,12 @@ pub fn Case.work_out(self) -> Outcome
 
     invariant records(progress.history, @events[..index], permitted, assessed)
 
-    apply(edit progress, event, permitted, expects_deductions) catch e {
+    // Counting a forgotten deduction as none would recover pay that's spoken for.
+    if expects_deductions and event.leaves_out_deductions() {
+      fail CaseError.refused_event(index + 1, deductions_left_out)
+    }
+
+    apply(edit progress, event, permitted) catch e {
       fail CaseError.refused_event(index + 1, "{e}")
     }
   }
@@ -218,31 +218,29 @@ pub fn Case.work_out(self) -> Outcome
   Outcome { assessment: assessed, recovery: progress, schedule }
 }
 
-fn apply(
-  edit progress: Recovery,
-  event: Event,
-  permitted: DeductionTable,
-  expects_deductions: Bool,
-) {
+fn Event.leaves_out_deductions(self) -> Bool {
+  if self is :pay(paid) { return paid.deductions is none }
+  self is :leaving(notice) and notice.final_pay is some(pay) and pay.deductions is none
+}
+
+fn apply(edit progress: Recovery, event: Event, permitted: DeductionTable) {
   claim if succeeds and permitted.gives(progress.policy) and event is :pay(paid) {
     percent = (old progress).limits_for(paid.on).percent
     progress.history.last() is some(done)
-      and permitted.permits(done, paid.net, paid.deductions else Map(), percent)
+      and permitted.permits(done, paid.net, listed(paid.deductions), percent)
   }
 
   match event {
     :pay(paid) => {
-      pay = permitted.ranked(paid.on, paid.net, stated(paid.deductions, expects_deductions))
+      pay = permitted.ranked(paid.on, paid.net, paid.deductions else Map())
       progress.record_pay(pay, paid.recovered)
       proof fair_is_permitted(permitted, progress, pay, progress.history[progress.history.size - 1])
     }
     :received(settled) => progress.settle(settled.party, :recovered, settled.amount)
     :written_off(settled) => progress.settle(settled.party, :written_off, settled.amount)
     :leaving(notice) => {
-      final_pay = notice.final_pay.map(pay => {
-        permitted.ranked(pay.on, pay.net, stated(pay.deductions, expects_deductions))
-      })
-
+      final_pay =
+        notice.final_pay.map(pay => permitted.ranked(pay.on, pay.net, pay.deductions else Map()))
       progress.leave(Leaving { last_day: notice.last_day, final_pay })
     }
     :agreement(agreement) => progress.agree(agreement)
@@ -250,12 +248,6 @@ fn apply(
     :ruling(ruling) => progress.record_ruling(ruling)
     :repayment_plan(plan) => progress.plan_repayment(plan)
   }
-}
-
-// Counting a forgotten deduction as none would recover pay that's spoken for.
-fn stated(given: Deductions?, expects_deductions: Bool) -> Deductions {
-  if given is none and expects_deductions { fail DeductionsLeftOut {} }
-  given else Map()
 }
 
 fn forecast(runs: [PayRun], permitted: DeductionTable) -> List<Pay> {

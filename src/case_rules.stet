@@ -27,6 +27,10 @@ spec fn Event.states_deductions(self) -> Bool {
   }
 }
 
+// Deductions that are left out count as none. `work_out` claims that they're only left out if the
+// forecast has none either.
+spec fn listed(deductions: Deductions?) -> Deductions { deductions else Map() }
+
 spec fn disputed_after(events: [Event]) -> Int {
   events.sum(event => match event {
     :dispute(disputed) => disputed.amount.units
@@ -200,7 +204,7 @@ spec fn Case.allows(self, planned: Installment) -> Bool {
   if planned.on < @claimed_on or not is_payable(planned.on, notice) { return false }
   if notice is some(leaving) {
     if leaving.final_pay is some(pay) and pay.on == planned.on {
-      return table.permits(planned, pay.net, pay.deductions else Map(), percent)
+      return table.permits(planned, pay.net, listed(pay.deductions), percent)
     }
 
     if planned.on > leaving.last_day { return false }
@@ -250,7 +254,7 @@ spec fn records(
     and done.recovery == paid.recovered
     and is_payable(paid.on, notice)
     and is_as_agreed(done, earlier, done.recovery.units == rest)
-    and permitted.permits(done, paid.net, paid.deductions else Map(), percent)
+    and permitted.permits(done, paid.net, listed(paid.deductions), percent)
     and records(history[..history.size - 1], earlier, permitted, assessed)
 }
 
@@ -275,5 +279,5 @@ spec fn is_read_from(leaving: Leaving?, notice: LeavingEvent?, permitted: Deduct
   final_pay = given.final_pay else return kept.final_pay is none
   kept.final_pay is some(pay)
     and pay.on == final_pay.on
-    and permitted.is_ranking(pay, final_pay.net, final_pay.deductions else Map())
+    and permitted.is_ranking(pay, final_pay.net, listed(final_pay.deductions))
 }
