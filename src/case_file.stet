@@ -100,56 +100,44 @@ const deductions_left_out =
 // An unknown name is refused, since a misspelled `deductions` would hide pay that's spoken for.
 pub fn Case.parse(source: [u8]) -> Case fails json.Error { json.decode_strict<Case>(source) }
 
+// Assesses the slips, replays the events, and plans the rest over the forecast. Its claims follow
+// those three steps, and case_rules.stet defines their words.
 pub fn Case.work_out(self) -> Outcome
     fails CaseError | PayError | assessment.AssessmentError | money.TooLarge | slips.SlipError {
-  // The assessment is of the case's own slips and tables.
+  // The recovery starts from the case's own slips, tables and limits, to the cent and to the rank.
   claim if succeeds {
     result.assessment == assessment.assess(@slips, @tables, @claimed_on)
+      and result.recovery.ledger.overpaid == result.assessment.overpaid
+      and result.recovery.claimed_on == @claimed_on
+      and @permitted_deductions.gives(result.recovery.policy)
   }
 
+  // It's just what the events make it, and each of them kept the rules.
   claim if succeeds {
-    result.recovery.ledger.overpaid == result.assessment.overpaid
+    is_replay_of(result.recovery, @events, @permitted_deductions, result.assessment)
   }
 
-  // Each receipt, write-off, waiver and deduction is booked once, as what it is, to the party that
-  // it names.
+  // No pay is taken to be free of deductions by default, unless all of the forecast is.
+  claim if succeeds { @forgets_no_deductions() }
+
+  // The schedule is that of the recovery after all the events, so `schedule`'s claims hold of it
+  // too.
   claim if succeeds {
-    is_booked(result.recovery.ledger, result.assessment, @events)
+    result.schedule == result.recovery.schedule(forecast(@future_pay, @permitted_deductions))
   }
 
-  // What's planned, what remains and what's disputed come to just what the employee still owes.
+  // What's planned, what remains and what's disputed come to just what the employee still owes. So
+  // all that's disputed is held back until a ruling.
   claim if succeeds {
     planned = result.schedule.installments.sum(taken => taken.recovery)
-    planned + result.schedule.remainder + result.schedule.disputed
-      == result.recovery.ledger.employee.outstanding
-  }
-
-  // All that's disputed is held back until a ruling, and no event on the way took any of it.
-  claim if succeeds {
     result.schedule.disputed.units == disputed_after(@events)
-      and every count in 0..=@events.size { spares_disputed(result.assessment, @events[..count]) }
+      and planned + result.schedule.remainder + result.schedule.disputed
+        == result.recovery.ledger.employee.outstanding
   }
-
-  // Nothing that a dated ruling releases is taken from pay dated before it, since no such pay is
-  // planned, or is in a later event.
-  claim if succeeds {
-    every planned in result.schedule.installments { not precedes_a_ruling(planned.on, @events) }
-  }
-
-  claim if succeeds { follows_rulings(@events) }
-
-  // The recovery runs on the table's own limits, to the cent and to the rank.
-  claim if succeeds { @permitted_deductions.gives(result.recovery.policy) }
 
   // Each planned deduction is one that the table permits, from pay that the case says is to come.
   claim if succeeds {
     every planned in result.schedule.installments { @allows(planned) }
-  }
-
-  // No pay is taken to be free of deductions by default, unless all of the forecast is.
-  claim if succeeds {
-    (every event in @events { event.states_deductions() })
-      or every run in @future_pay { run.deductions.size == 0 }
   }
 
   // Apart from a final pay, none is more than the case's agreements give for its day.
@@ -160,39 +148,60 @@ pub fn Case.work_out(self) -> Outcome
     }
   }
 
-  // The plan is that of the recovery after all the events, so `schedule`'s claims hold of it too.
+  // None is from pay dated before a ruling, so nothing that the ruling releases is taken from it.
   claim if succeeds {
-    result.schedule == result.recovery.schedule(forecast(@future_pay, @permitted_deductions))
-      and result.recovery.claimed_on == @claimed_on
-      and is_read_from(result.recovery.leaving, last_notice(@events), @permitted_deductions)
-      and result.recovery.agreed.given == agreements_in(@events)
-      and follows_last_plan(result.recovery.repayment, @events)
-      and has_ruling_dates(result.recovery, @events)
-  }
-
-  // The recorded deductions are those of the pay events, and each was permitted and agreed.
-  claim if succeeds {
-    records(result.recovery.history, @events, @permitted_deductions, result.assessment)
+    every planned in result.schedule.installments { not precedes_a_ruling(planned.on, @events) }
   }
 
   assessed = assessment.assess(@slips, @tables, @claimed_on)
+  progress = @replay(assessed)
+  days = forecast(@future_pay, @permitted_deductions)
+  schedule = progress.schedule(days) catch PastTheCalendar(e) { fail @refusal_of_plan(e) }
+
+  prove every planned in schedule.installments { @allows(planned) } by {
+    expected_pay_is_allowed(self, progress, days, planned)
+  }
+
+  Outcome { assessment: assessed, recovery: progress, schedule }
+}
+
+// A plan's dues are only known once the rest is scheduled. They're those of the latest plan.
+fn Case.refusal_of_plan(self, reason: PastTheCalendar) -> CaseError {
+  index =
+    @events.find_last_where(event => event is :repayment_plan(_)) else panic("only a plan has dues")
+  :refused_event(index + 1, "{reason}")
+}
+
+// Starts a recovery, and records each event in turn. The first that's refused refuses the case.
+fn Case.replay(self, assessed: Assessment) -> Recovery fails CaseError {
+  claim if succeeds {
+    result.ledger.overpaid == assessed.overpaid
+      and result.claimed_on == assessed.claimed_on
+      and @permitted_deductions.gives(result.policy)
+  }
+
+  claim if succeeds {
+    is_replay_of(result, @events, @permitted_deductions, assessed)
+  }
+
+  claim if succeeds { @forgets_no_deductions() }
+
   permitted = @permitted_deductions
   expects_deductions = @future_pay.any(run => not run.deductions.is_empty())
   var progress = Recovery.new(assessed, permitted.policy())
   for index, event in @events {
     invariant progress.ledger.overpaid == assessed.overpaid
     invariant is_booked(progress.ledger, assessed, @events[..index])
+    invariant records(progress.history, @events[..index], permitted, assessed)
     invariant is_read_from(progress.leaving, last_notice(@events[..index]), permitted)
     invariant progress.agreed.given == agreements_in(@events[..index])
+    invariant follows_last_plan(progress.repayment, @events[..index])
     invariant progress.disputed.units == disputed_after(@events[..index])
     invariant every count in 0..=index { spares_disputed(assessed, @events[..count]) }
-    invariant follows_last_plan(progress.repayment, @events[..index])
     invariant has_ruling_dates(progress, @events[..index]) and follows_rulings(@events[..index])
     invariant if expects_deductions {
       every done in @events[..index] { done.states_deductions() }
     }
-
-    invariant records(progress.history, @events[..index], permitted, assessed)
 
     // Counting a forgotten deduction as none would recover pay that's spoken for.
     if expects_deductions and event.leaves_out_deductions() {
@@ -204,18 +213,7 @@ pub fn Case.work_out(self) -> Outcome
     }
   }
 
-  days = forecast(@future_pay, permitted)
-  schedule = progress.schedule(days) catch PastTheCalendar(e) {
-    index = @events.find_last_where(event => event is :repayment_plan(_))
-      else panic("only a plan has dues")
-    fail CaseError.refused_event(index + 1, "{e}")
-  }
-
-  prove every planned in schedule.installments { @allows(planned) } by {
-    expected_pay_is_allowed(self, progress, days, planned)
-  }
-
-  Outcome { assessment: assessed, recovery: progress, schedule }
+  progress
 }
 
 fn Event.leaves_out_deductions(self) -> Bool {

@@ -2,6 +2,30 @@
 // call none of the code that turns it into a policy, a forecast or a ledger.
 part of case_file
 
+// Whether the recovery is just what these events make it, and each of them kept the rules.
+spec fn is_replay_of(
+  progress: Recovery,
+  events: [Event],
+  permitted: DeductionTable,
+  assessed: Assessment,
+) -> Bool {
+  // Each receipt, write-off, waiver and deduction is booked once, as what it is, to the party that
+  // it names.
+  is_booked(progress.ledger, assessed, events)
+    // The recorded deductions are those of the pay events, and each was permitted and agreed.
+    and records(progress.history, events, permitted, assessed)
+    // The notice, the agreements and the plan are those that the events gave.
+    and is_read_from(progress.leaving, last_notice(events), permitted)
+    and progress.agreed.given == agreements_in(events)
+    and follows_last_plan(progress.repayment, events)
+    // What's disputed is held back until a ruling, and no event on the way took any of it.
+    and progress.disputed.units == disputed_after(events)
+    and (every count in 0..=events.size { spares_disputed(assessed, events[..count]) })
+    // Pay dated before a ruling is past, and is in no later event.
+    and has_ruling_dates(progress, events)
+    and follows_rulings(events)
+}
+
 spec fn Event.recovered_from(self, party: Party) -> Int {
   match self {
     :pay(paid) if party == :employee => paid.recovered.units
@@ -25,6 +49,11 @@ spec fn Event.states_deductions(self) -> Bool {
     :leaving(notice) if notice.final_pay is some(pay) => pay.deductions is not none
     else => true
   }
+}
+
+spec fn Case.forgets_no_deductions(self) -> Bool {
+  (every event in @events { event.states_deductions() })
+    or every run in @future_pay { run.deductions.size == 0 }
 }
 
 // Deductions that are left out count as none. `work_out` claims that they're only left out if the
