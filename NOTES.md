@@ -52,8 +52,6 @@ These are the rules that neither SPEC.md nor README.md gives.
 - A recovery displaces more than it takes if lower deductions already take the pay below the protected
   amount. With 2,480 net, 1,000 of savings and 1,800 protected, recovering 0.01 displaces 320.01.
 - Recording a pay day drops the forecast up to that date.
-- A recorded deduction that breaks its day's limits is refused, and can only be booked as `received`.
-  Nothing can be booked beyond what's owed, so there are no refunds.
 - The refusal of a recorded deduction names the most that could be recorded below it. With an
   installment of 150 and a rest of 160 that can be swept, that's 150 for 155, and 160 for 161.
 
